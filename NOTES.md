@@ -17,3 +17,6 @@
 ## Other rules
 - A day stands alone. Travel to or from a booking on another day isn't checked.
 - A half-day booking may start at any slot, and may be longer than 48 slots.
+- A booking's neighbours are the nearest booked slots before and after it. Bookings further off aren't compared with it.
+- Travel times may differ by direction. Staying in one building needs no buffer, whatever the table says.
+- A request that makes no sense is answered as invalid before any conflict is looked for. The exception is a neighbour's building that isn't in the table, which is found when travel is checked.

@@ -1,0 +1,105 @@
+import ./helpers { booking_in, campus, conflict, day_with, half_day_in }
+import ./plain { check }
+import ./schedule { Booking, TravelTable }
+
+test "an empty day takes any booking that's inside it" {
+  (start, length) = each((0, 1), (287, 1), (0, 288))
+  expect check(day_with([]), booking_in(0, start, length), campus()) == :no_conflict
+}
+
+test "an overlap begins at the first slot that's taken" {
+  day = day_with([booking_in(0, 100, 10), booking_in(0, 120, 10)])
+  expect check(day, booking_in(0, 90, 11), campus()) == conflict(:overlap, 100)
+  expect check(day, booking_in(0, 109, 20), campus()) == conflict(:overlap, 109)
+  expect check(day, booking_in(0, 0, 288), campus()) == conflict(:overlap, 100)
+  expect check(day, booking_in(0, 110, 10), campus()) == :no_conflict
+}
+
+test "a half day needs 48 slots" {
+  day = day_with([])
+  expect check(day, half_day_in(0, 96, 47), campus()) == conflict(:too_short_for_half_day, 96)
+  expect check(day, half_day_in(0, 96, each(48, 49)), campus()) == :no_conflict
+  expect check(day, booking_in(0, 96, 47), campus()) == :no_conflict
+}
+
+test "there has to be time to come from the booking before" {
+  day = day_with([booking_in(0, 100, 10)])
+  expect check(day, booking_in(1, 110, 6), campus()) == conflict(:missing_travel_buffer, 110)
+  expect check(day, booking_in(1, 112, 6), campus()) == conflict(:missing_travel_buffer, 112)
+  expect check(day, booking_in(1, 113, 6), campus()) == :no_conflict
+  expect check(day, booking_in(2, 179, 6), campus()) == conflict(:missing_travel_buffer, 179)
+  expect check(day, booking_in(2, 180, 6), campus()) == :no_conflict
+}
+
+test "there has to be time to get to the booking after" {
+  day = day_with([booking_in(0, 100, 10)])
+  expect check(day, booking_in(1, 85, 10), campus()) == :no_conflict
+  expect check(day, booking_in(1, 86, 10), campus()) == conflict(:missing_travel_buffer, 95)
+  expect check(day, booking_in(1, 90, 10), campus()) == conflict(:missing_travel_buffer, 95)
+  expect check(day, booking_in(1, 97, 2), campus()) == conflict(:missing_travel_buffer, 97)
+}
+
+test "a journey may take no time, or more than a day" {
+  expect check(day_with([booking_in(1, 0, 1)]), booking_in(2, 1, 1), campus()) == :no_conflict
+  expect check(day_with([booking_in(2, 0, 1)]), booking_in(1, 287, 1), campus())
+    == conflict(:missing_travel_buffer, 287)
+  expect check(day_with([booking_in(1, 287, 1)]), booking_in(2, 0, 1), campus())
+    == conflict(:missing_travel_buffer, 0)
+}
+
+test "only the nearest booking on each side is a neighbour" {
+  day = day_with([booking_in(0, 100, 10), booking_in(1, 113, 2)])
+  expect check(day, booking_in(2, 115, 6), campus()) == :no_conflict
+}
+
+test "the cap is exceeded at the first slot that doesn't fit under it" {
+  day = day_with([booking_in(0, 0, 10), booking_in(0, 278, 10)], daily_cap: 30)
+  expect check(day, booking_in(0, 100, 10), campus()) == :no_conflict
+  expect check(day, booking_in(0, 100, each(11, 50)), campus())
+    == conflict(:daily_cap_exceeded, 110)
+}
+
+test "a day that's already at or over its cap takes nothing more" {
+  day = day_with([booking_in(0, 0, 10)], daily_cap: each(0, 9, 10))
+  expect check(day, booking_in(0, 100, 1), campus()) == conflict(:daily_cap_exceeded, 100)
+}
+
+test "conflicts are reported in the order of their kinds, and not of their slots" {
+  day = day_with([booking_in(0, 100, 10)], daily_cap: 10)
+  expect check(day, half_day_in(1, 90, 11), campus()) == conflict(:overlap, 100)
+  expect check(day, half_day_in(1, 90, 10), campus()) == conflict(:too_short_for_half_day, 90)
+  expect check(day, booking_in(1, 90, 10), campus()) == conflict(:missing_travel_buffer, 95)
+  expect check(day, booking_in(1, 80, 10), campus()) == conflict(:daily_cap_exceeded, 80)
+}
+
+test "a booking has to have slots, all inside the day" {
+  (low, high) = (Int.min_value(), Int.max_value())
+  (start, length) = each(
+    (-1, 5),
+    (288, 1),
+    (280, 9),
+    (5, 0),
+    (5, -1),
+    (high, high),
+    (1, high),
+    (low, 1),
+    (low, low),
+  )
+  expect check(day_with([]), booking_in(0, start, length), campus()) == :invalid(:bad_slot_range)
+}
+
+test "a booking isn't checked against another resource's day" {
+  booking = Booking { ..booking_in(0, 0, 1), resource: 8 }
+  expect check(day_with([]), booking, campus()) == :invalid(:wrong_resource)
+}
+
+test "the travel table has to be square" {
+  travel = TravelTable { ..campus(), building_count: each(0, 2, 4, 65_535) }
+  expect check(day_with([]), booking_in(0, 0, 1), travel) == :invalid(:bad_travel_table)
+}
+
+test "the buildings have to be in the travel table" {
+  expect check(day_with([]), booking_in(3, 0, 1), campus()) == :invalid(:unknown_building)
+  expect check(day_with([booking_in(3, 100, 1)]), booking_in(0, each(0, 287), 1), campus())
+    == :invalid(:unknown_neighbour_building)
+}

@@ -1,0 +1,91 @@
+// The clash check, one slot at a time. It's the reference for the word-at-a-time check, so it's
+// written to be obvious, and shares no code with that one.
+
+import ./schedule {
+  Answer, Bitmap, Booking, Boundary, Conflict, Day, Slot, TravelTable, half_day_slots,
+  slots_per_day,
+}
+
+pub fn check(day: Day, booking: Booking, travel: TravelTable) -> Answer {
+  count = Int(travel.building_count)
+  if booking.resource != day.resource { return :invalid(:wrong_resource) }
+  if booking.start < 0 or booking.length < 1 or booking.length > slots_per_day - booking.start {
+    return :invalid(:bad_slot_range)
+  }
+
+  if travel.slots.size != count * count { return :invalid(:bad_travel_table) }
+  if booking.building >= count { return :invalid(:unknown_building) }
+
+  start = booking.start
+  end = start + booking.length
+  if first_booked(day.booked, start) is some(slot) and slot < end {
+    return :conflict(Conflict { kind: :overlap, slot })
+  }
+
+  if booking.is_half_day and booking.length < half_day_slots {
+    return :conflict(Conflict { kind: :too_short_for_half_day, slot: start })
+  }
+
+  // The booking may use the slots from `arrival` up to `departure`.
+  var arrival = 0, departure = slots_per_day
+  if last_booked(day.booked, start) is some(previous) {
+    from = day.buildings[previous]
+    if from >= count { return :invalid(:unknown_neighbour_building) }
+    if from != booking.building {
+      arrival = previous + 1 + travel.slots[from * count + booking.building]
+    }
+  }
+
+  if first_booked(day.booked, start) is some(next) {
+    to = day.buildings[next]
+    if to >= count { return :invalid(:unknown_neighbour_building) }
+    if to != booking.building {
+      departure = next - travel.slots[booking.building * count + to]
+    }
+  }
+
+  for slot in start..end {
+    if slot < arrival or slot >= departure {
+      return :conflict(Conflict { kind: :missing_travel_buffer, slot })
+    }
+  }
+
+  var total = count_booked(day.booked)
+  for slot in start..end {
+    total += 1
+    if total > day.daily_cap {
+      return :conflict(Conflict { kind: :daily_cap_exceeded, slot })
+    }
+  }
+
+  :no_conflict
+}
+
+// Returns the first booked slot from `start` on.
+pub fn first_booked(booked: Bitmap, start: Slot) -> Slot? {
+  for slot in start..slots_per_day {
+    if is_set(booked, slot) { return slot }
+  }
+
+  none
+}
+
+// Returns the last booked slot before `end`.
+pub fn last_booked(booked: Bitmap, end: Boundary) -> Slot? {
+  for slot in reverse 0..end {
+    if is_set(booked, slot) { return slot }
+  }
+
+  none
+}
+
+pub fn count_booked(booked: Bitmap) -> Int {
+  var count = 0
+  for slot in 0..slots_per_day {
+    if is_set(booked, slot) { count += 1 }
+  }
+
+  count
+}
+
+fn is_set(booked: Bitmap, slot: Slot) -> Bool { (booked[slot / 32] >> (slot % 32)) & 1 == 1 }

@@ -1,0 +1,75 @@
+// What the scheduling program passes in, and what it gets back. Any value of these types is safe to
+// pass, since one that makes no sense gets a Problem as its answer.
+
+// A slot is five minutes, and slot 0 begins at midnight.
+export const slots_per_day = 288
+
+// The fewest slots that a half-day booking may cover.
+export const half_day_slots = 48
+
+// Nine words of 32 bits are exactly a day, so a bitmap has no spare bits.
+export const slots_per_word = 32
+export const words_per_day = slots_per_day / slots_per_word
+
+pub type Slot = Int where 0 <= it < slots_per_day
+
+// A place between slots, from the start of the day to its end.
+pub type Boundary = Int where 0 <= it <= slots_per_day
+
+// Slot s is bit s % 32 of word s / 32, counting from the lowest bit.
+pub type Bitmap = [u32; words_per_day]
+
+// A building's row and column in the TravelTable.
+pub type Building = u16
+
+// One resource's day.
+pub data Day {
+  resource: Int,
+
+  // The most slots that may be booked. 288 or more is no cap at all.
+  daily_cap: u16,
+
+  // Slot s is booked if bit s % 32 of word s / 32 is set, counting from the lowest bit.
+  booked: Bitmap = [0; words_per_day],
+
+  // Where the resource is during each booked slot. A free slot's entry is ignored.
+  buildings: [Building; slots_per_day] = [0; slots_per_day],
+}
+
+// A proposed booking, of `length` slots from `start` on.
+pub data Booking {
+  resource: Int,
+  building: Building,
+  start: Int,
+  length: Int,
+  is_half_day: Bool = false,
+}
+
+// Going from building a to building b takes slots[a * building_count + b] slots. The entries from a
+// building to itself are ignored.
+pub data TravelTable { building_count: u16, slots: [u16] }
+
+// If a booking has several conflicts, the first in this order is reported.
+pub type ConflictKind =
+  | overlap
+  | too_short_for_half_day
+  | missing_travel_buffer
+  | daily_cap_exceeded
+
+// The slot is where the conflict begins, and is always one of the proposed booking's.
+pub data Conflict { kind: ConflictKind, slot: Slot }
+
+// Why a request couldn't be checked.
+pub type Problem =
+  // The booking is for one resource, and the day is another's.
+  | wrong_resource
+  // The length is less than one slot, or the slots aren't all inside the day.
+  | bad_slot_range
+  // The table doesn't have building_count * building_count entries.
+  | bad_travel_table
+  // The booking's building isn't in the table.
+  | unknown_building
+  // A neighbouring booking's building isn't in the table.
+  | unknown_neighbour_building
+
+pub type Answer = no_conflict | conflict(Conflict) | invalid(Problem)
