@@ -2,8 +2,7 @@
 // written to be obvious, and shares no code with that one.
 
 import ./schedule {
-  Answer, Bitmap, Booking, Boundary, Conflict, Day, Slot, TravelTable, half_day_slots,
-  slots_per_day,
+  Answer, Bitmap, Booking, Conflict, Day, Slot, TravelTable, half_day_slots, slots_per_day,
 }
 
 pub fn check(day: Day, booking: Booking, travel: TravelTable) -> Answer {
@@ -71,7 +70,7 @@ pub fn first_booked(booked: Bitmap, start: Slot) -> Slot? {
 }
 
 // Returns the last booked slot before `end`.
-pub fn last_booked(booked: Bitmap, end: Boundary) -> Slot? {
+pub fn last_booked(booked: Bitmap, end: Slot) -> Slot? {
   for slot in reverse 0..end {
     if is_set(booked, slot) { return slot }
   }

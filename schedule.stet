@@ -13,10 +13,6 @@ export const words_per_day = slots_per_day / slots_per_word
 
 pub type Slot = Int where 0 <= it < slots_per_day
 
-// A place between slots, from the start of the day to its end.
-pub type Boundary = Int where 0 <= it <= slots_per_day
-
-// Slot s is bit s % 32 of word s / 32, counting from the lowest bit.
 pub type Bitmap = [u32; words_per_day]
 
 // A building's row and column in the TravelTable.
