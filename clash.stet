@@ -1,1 +1,72 @@
 // Checks a proposed booking against a resource's day, for a scheduling program in C.
+
+import ./bitmap
+import ./plain
+import ./schedule {
+  Answer, Booking, Building, Conflict, ConflictKind, Day, Problem, Slot, TravelTable,
+  half_day_slots, slots_per_day,
+}
+
+// Returns the booking's first conflict, and the slot where it begins. It changes nothing, so call
+// it as often as you like while a booking is dragged.
+export fn check(day: Day, booking: Booking, travel: TravelTable) -> Answer {
+  tested claim same as plain.check
+
+  if find_problem(day, booking, travel) is some(problem) { return :invalid(problem) }
+
+  // One scan finds either an overlap or the next booking.
+  next = bitmap.first_booked(day.booked, booking.start)
+  if next is some(slot) and slot < booking.start + booking.length {
+    return conflict_at(:overlap, slot)
+  }
+
+  if booking.is_half_day and booking.length < half_day_slots {
+    return conflict_at(:too_short_for_half_day, booking.start)
+  }
+
+  // The booking may use the slots from `arrival` up to `departure`.
+  var arrival = 0, departure = slots_per_day
+  if bitmap.last_booked(day.booked, booking.start) is some(slot) {
+    from = day.buildings[slot]
+    if from >= travel.building_count { return :invalid(:unknown_neighbour_building) }
+    arrival = slot + 1 + travel_time(travel, from, booking.building)
+  }
+
+  if next is some(slot) {
+    to = day.buildings[slot]
+    if to >= travel.building_count { return :invalid(:unknown_neighbour_building) }
+    departure = slot - travel_time(travel, booking.building, to)
+  }
+
+  if booking.start < arrival { return conflict_at(:missing_travel_buffer, booking.start) }
+  if booking.start + booking.length > departure {
+    return conflict_at(:missing_travel_buffer, max(booking.start, departure))
+  }
+
+  // A day may already be over its cap, if the cap was lowered.
+  slots_left = max(day.daily_cap - bitmap.count_booked(day.booked), 0)
+  if booking.length > slots_left {
+    return conflict_at(:daily_cap_exceeded, booking.start + slots_left)
+  }
+
+  :no_conflict
+}
+
+fn find_problem(day: Day, booking: Booking, travel: TravelTable) -> Problem? {
+  count = Int(travel.building_count)
+  if booking.resource != day.resource { return :wrong_resource }
+  if not is_slot_range(booking.start, booking.length) { return :bad_slot_range }
+  if travel.slots.size != count * count { return :bad_travel_table }
+  if booking.building >= count { return :unknown_building }
+  none
+}
+
+fn is_slot_range(start: Int, length: Int) -> Bool {
+  0 <= start and 1 <= length <= slots_per_day - start
+}
+
+fn travel_time(travel: TravelTable, from: Building, to: Building) -> Int {
+  if from == to { 0 } else { travel.slots[Int(from) * travel.building_count + to] }
+}
+
+fn conflict_at(kind: ConflictKind, slot: Slot) -> Answer { :conflict(Conflict { kind, slot }) }

@@ -1,6 +1,4 @@
 import ./helpers { booking_in, campus, conflict, day_with, half_day_in }
-import ./plain { check }
-import ./schedule { Booking, TravelTable }
 
 test "an empty day takes any booking that's inside it" {
   (start, length) = each((0, 1), (287, 1), (0, 288))
@@ -102,4 +100,24 @@ test "the buildings have to be in the travel table" {
   expect check(day_with([]), booking_in(3, 0, 1), campus()) == :invalid(:unknown_building)
   expect check(day_with([booking_in(3, 100, 1)]), booking_in(0, each(0, 287), 1), campus())
     == :invalid(:unknown_neighbour_building)
+}
+
+// A generated Day or Booking would seldom be valid, so tests build them from these.
+data Stay { building: Building where it < 4, start: Slot, length: Int where 1 <= it <= 64 }
+
+fn Stay.booking(self) -> Booking {
+  booking_in(@building, @start, min(@length, slots_per_day - @start))
+}
+
+test "both checks agree wherever a booking is dragged" (
+  stays: [Stay],
+  dragged: Stay,
+  daily_cap: u8,
+  is_half_day: Bool,
+) {
+  day = day_with(stays.first_items(6).map(stay => stay.booking()), daily_cap)
+  for start in -1..=slots_per_day {
+    booking = Booking { ..dragged.booking(), start, is_half_day }
+    expect check(day, booking, campus()) == plain.check(day, booking, campus())
+  }
 }
