@@ -1,7 +1,7 @@
-// Scans of a day's bitmap, a word at a time.
+// Scans and changes a day's bitmap, a word at a time.
 
 import ./plain
-import ./schedule { Bitmap, Slot, slots_per_word, words_per_day }
+import ./schedule { Bitmap, Slot, slots_per_day, slots_per_word, words_per_day }
 
 // Returns the first booked slot from `start` on.
 pub fn first_booked(booked: Bitmap, start: Slot) -> Slot? {
@@ -40,6 +40,22 @@ pub fn count_booked(booked: Bitmap) -> Int {
   var count = 0
   for word in booked { count += word.count_ones() }
   count
+}
+
+// Marks the slots from `start` up to `end` as booked or as free.
+pub fn set_range(edit booked: Bitmap, start: Int, end: Int, is_booked: Bool) {
+  require 0 <= start <= end <= slots_per_day
+
+  for index in 0..words_per_day {
+    mask = slots_before(end, index) & ~slots_before(start, index)
+    booked[index] = if is_booked { booked[index] | mask } else { booked[index] & ~mask }
+  }
+}
+
+// Returns the bits of the word at `index` that stand for slots before `end`.
+fn slots_before(end: Int, index: Int) -> u32 {
+  count = end - index * slots_per_word
+  if count <= 0 { 0 } else if count < slots_per_word { low_bits(count) } else { u32.max_value() }
 }
 
 // Returns a word that has just its lowest `count` bits set.

@@ -12,7 +12,8 @@ import ./schedule {
 export fn check(day: Day, booking: Booking, travel: TravelTable) -> Answer {
   tested claim same as plain.check
 
-  if find_problem(day, booking, travel) is some(problem) { return :invalid(problem) }
+  if placement_problem(day, booking) is some(problem) { return :invalid(problem) }
+  if travel_problem(travel, booking.building) is some(problem) { return :invalid(problem) }
 
   // One scan finds either an overlap or the next booking.
   next = bitmap.first_booked(day.booked, booking.start)
@@ -52,17 +53,42 @@ export fn check(day: Day, booking: Booking, travel: TravelTable) -> Answer {
   :no_conflict
 }
 
-fn find_problem(day: Day, booking: Booking, travel: TravelTable) -> Problem? {
-  count = Int(travel.building_count)
-  if booking.resource != day.resource { return :wrong_resource }
-  if not is_slot_range(booking.start, booking.length) { return :bad_slot_range }
-  if travel.slots.size != count * count { return :bad_travel_table }
-  if booking.building >= count { return :unknown_building }
+// Checks the booking, and adds it to the day if the answer is no_conflict. Any other answer leaves
+// the day as it was.
+export fn book(edit day: Day, booking: Booking, travel: TravelTable) -> Answer {
+  answer = check(day, booking, travel)
+  if answer is :no_conflict {
+    end = booking.start + booking.length
+    bitmap.set_range(edit day.booked, booking.start, end, true)
+    day.buildings[booking.start..end].fill(booking.building)
+  }
+
+  answer
+}
+
+// Frees the booking's slots, whoever holds them. Call it on a copy of the day when a drag picks up
+// an existing booking, so that the booking doesn't clash with itself. A problem leaves the day as
+// it was.
+export fn unbook(edit day: Day, booking: Booking) -> Problem? {
+  if placement_problem(day, booking) is some(problem) { return problem }
+  bitmap.set_range(edit day.booked, booking.start, booking.start + booking.length, false)
   none
 }
 
-fn is_slot_range(start: Int, length: Int) -> Bool {
-  0 <= start and 1 <= length <= slots_per_day - start
+fn placement_problem(day: Day, booking: Booking) -> Problem? {
+  if booking.resource != day.resource { return :wrong_resource }
+  if booking.start < 0 or not (1 <= booking.length <= slots_per_day - booking.start) {
+    return :bad_slot_range
+  }
+
+  none
+}
+
+fn travel_problem(travel: TravelTable, building: Building) -> Problem? {
+  count = Int(travel.building_count)
+  if travel.slots.size != count * count { return :bad_travel_table }
+  if building >= count { return :unknown_building }
+  none
 }
 
 fn travel_time(travel: TravelTable, from: Building, to: Building) -> Int {

@@ -121,3 +121,62 @@ test "both checks agree wherever a booking is dragged" (
     expect check(day, booking, campus()) == plain.check(day, booking, campus())
   }
 }
+
+test "a booking takes exactly its own slots, and gives them back" (stay: Stay) {
+  booking = Booking { ..stay.booking(), building: 1 }
+  var day = day_with([])
+  expect book(edit day, booking, campus()) == :no_conflict
+  expect day == day_with([booking])
+  expect unbook(edit day, booking) is none
+  expect day.booked == day_with([]).booked
+}
+
+test "a refused booking changes nothing" {
+  before = day_with([booking_in(0, 100, 10)], daily_cap: 20)
+  booking = each(
+    booking_in(0, 95, 6),
+    half_day_in(0, 0, 10),
+    booking_in(1, 110, 1),
+    booking_in(0, 0, 11),
+    booking_in(0, 287, 2),
+  )
+
+  var day = copy before
+  expect book(edit day, booking, campus()) != :no_conflict
+  expect day == before
+}
+
+test "a booking can be moved onto its own slots once it's picked up" {
+  var day = day_with([booking_in(0, 90, 10), booking_in(0, 100, 10)], daily_cap: 20)
+  expect check(day, booking_in(1, 105, 10), campus()) == conflict(:overlap, 105)
+  expect unbook(edit day, booking_in(0, 100, 10)) is none
+  expect book(edit day, booking_in(1, 105, 10), campus()) == :no_conflict
+  expect day.booked == day_with([booking_in(0, 90, 10), booking_in(1, 105, 10)]).booked
+}
+
+test "nothing is freed for another resource, or for slots that leave the day" {
+  before = day_with([booking_in(0, 0, 288)])
+  var day = copy before
+  expect unbook(edit day, Booking { ..booking_in(0, 0, 1), resource: 8 }) == :wrong_resource
+  expect unbook(edit day, booking_in(0, each(-1, 287), 2)) == :bad_slot_range
+  expect day == before
+}
+
+// This judges by the list of accepted bookings, and never looks at a bitmap.
+test "the bookings that were accepted can all be kept" (stays: [Stay], daily_cap: u8) {
+  var day = day_with([], daily_cap), accepted = List<Booking>()
+  for stay in stays {
+    if book(edit day, stay.booking(), campus()) is :no_conflict { accepted.push(stay.booking()) }
+  }
+
+  expect accepted.sum(booking => booking.length) <= daily_cap
+  accepted.sort_by(booking => booking.start)
+  for at in 1..accepted.size {
+    (first, second) = (accepted[at - 1], accepted[at])
+    gap = second.start - (first.start + first.length)
+    expect gap >= 0
+    if first.building != second.building {
+      expect gap >= campus().slots[first.building * 3 + second.building]
+    }
+  }
+}
