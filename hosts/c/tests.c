@@ -1,0 +1,108 @@
+// Tests what only a caller in C shows: the layout of the structs, and the built library at full size.
+#include "clash.h"
+#include <assert.h>
+#include <stdio.h>
+#include <stdlib.h>
+#include <string.h>
+#include <time.h>
+
+static const uint16_t two_buildings[] = {0, 3, 5, 0};
+static const clash_TravelTable campus = {.building_count = 2, .slots = {two_buildings, 4}};
+
+static bool is_conflict(clash_Answer answer, clash_ConflictKind kind, int64_t slot) {
+  return answer.kind == clash_Answer_conflict && answer.conflict.kind == kind &&
+         answer.conflict.slot == slot;
+}
+
+static bool is_invalid(clash_Answer answer, clash_Problem problem) {
+  return answer.kind == clash_Answer_invalid && answer.invalid == problem;
+}
+
+static void mark(clash_Day *day, int slot, uint16_t building) {
+  day->booked.data[slot / clash_slots_per_word] |= UINT32_C(1) << slot % clash_slots_per_word;
+  day->buildings.data[slot] = building;
+}
+
+static void test_c_and_the_library_agree_on_the_bitmap(void) {
+  for (int slot = 0; slot < clash_slots_per_day; slot++) {
+    clash_Day by_hand = {.daily_cap = 288}, by_library = {.daily_cap = 288};
+    clash_Booking booking = {.building = 1, .start = slot, .length = 1};
+    mark(&by_hand, slot, 1);
+    assert(clash_book(&by_library, &booking, &campus).kind == clash_Answer_no_conflict);
+    assert(!memcmp(&by_hand.booked, &by_library.booked, sizeof by_hand.booked));
+    assert(!memcmp(&by_hand.buildings, &by_library.buildings, sizeof by_hand.buildings));
+
+    clash_Booking all_day = {.length = clash_slots_per_day};
+    assert(is_conflict(clash_check(&by_hand, &all_day, &campus), clash_ConflictKind_overlap, slot));
+    assert(!clash_unbook(&by_hand, &booking).is_some);
+    assert(clash_check(&by_hand, &all_day, &campus).kind == clash_Answer_no_conflict);
+  }
+}
+
+static void test_nonsense_is_answered(void) {
+  clash_Day day = {.daily_cap = 288};
+  const int64_t extremes[] = {INT64_MIN, -1, 289, INT64_MAX};
+  for (int i = 0; i < 16; i++) {
+    clash_Booking booking = {.start = extremes[i / 4], .length = extremes[i % 4]};
+    assert(is_invalid(clash_book(&day, &booking, &campus), clash_Problem_bad_slot_range));
+    clash_ProblemOrNone problem = clash_unbook(&day, &booking);
+    assert(problem.is_some && problem.value == clash_Problem_bad_slot_range);
+  }
+
+  clash_Booking booking = {.length = 1};
+  clash_TravelTable zeroed = {0};
+  assert(is_invalid(clash_check(&day, &booking, &zeroed), clash_Problem_unknown_building));
+  memset(day.buildings.data, 0xff, sizeof day.buildings.data);
+  assert(clash_check(&day, &booking, &campus).kind == clash_Answer_no_conflict);
+  mark(&day, 287, UINT16_MAX);
+  assert(is_invalid(clash_check(&day, &booking, &campus), clash_Problem_unknown_neighbour_building));
+}
+
+// The table spans 8 GB of addresses, but only its last pages are touched.
+static void test_the_largest_travel_table(void) {
+  const size_t count = UINT16_MAX, last = count - 1;
+  uint16_t *slots = calloc(count * count, sizeof *slots);
+  if (!slots) {
+    puts("skipped the largest travel table, which this machine can't map");
+    return;
+  }
+
+  slots[last * count + last - 1] = 10;
+  clash_TravelTable travel = {.building_count = count, .slots = {slots, count * count}};
+  clash_Day day = {.daily_cap = 288};
+  mark(&day, 0, last);
+  clash_Booking booking = {.building = last - 1, .start = 10, .length = 1};
+  assert(is_conflict(clash_check(&day, &booking, &travel), clash_ConflictKind_missing_travel_buffer, 10));
+  booking.start = 11;
+  assert(clash_check(&day, &booking, &travel).kind == clash_Answer_no_conflict);
+  free(slots);
+}
+
+// With a booking at each end of the day, a check has to scan every word.
+static void test_every_drag_across_a_day(void) {
+  enum { rounds = 100, first_fit = 1 + 3, last_end = 287 - 5, room = last_end - first_fit };
+  clash_Day day = {.daily_cap = 288};
+  mark(&day, 0, 0);
+  mark(&day, 287, 0);
+
+  long checks = 0, accepted = 0;
+  clock_t began = clock();
+  for (int round = 0; round < rounds; round++) {
+    for (int start = 0; start < clash_slots_per_day; start++) {
+      for (int length = 1; start + length <= clash_slots_per_day; length++, checks++) {
+        clash_Booking booking = {.building = 1, .start = start, .length = length};
+        accepted += clash_check(&day, &booking, &campus).kind == clash_Answer_no_conflict;
+      }
+    }
+  }
+
+  printf("%ld checks, %.1f ns each\n", checks, 1e9 * (clock() - began) / CLOCKS_PER_SEC / checks);
+  assert(accepted == (long)rounds * room * (room + 1) / 2);
+}
+
+int main(void) {
+  test_c_and_the_library_agree_on_the_bitmap();
+  test_nonsense_is_answered();
+  test_the_largest_travel_table();
+  test_every_drag_across_a_day();
+}
