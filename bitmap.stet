@@ -53,7 +53,7 @@ pub fn set_range(edit booked: Bitmap, start: Int, end: Int, is_booked: Bool) {
 }
 
 // Returns the bits of the word at `index` that stand for slots before `end`.
-fn slots_before(end: Int, index: Int) -> u32 {
+fn slots_before(end: Size, index: Size) -> u32 {
   count = end - index * slots_per_word
   if count <= 0 { 0 } else if count < slots_per_word { low_bits(count) } else { u32.max_value() }
 }

@@ -1,5 +1,9 @@
 // Checks a proposed booking against a resource's day, for a scheduling program in C.
 
+// A panic would abort the calendar.
+must not panic
+must terminate
+
 import ./bitmap
 import ./plain
 import ./schedule {
@@ -11,6 +15,8 @@ import ./schedule {
 // it as often as you like while a booking is dragged.
 export fn check(day: Day, booking: Booking, travel: TravelTable) -> Answer {
   tested claim same as plain.check
+  claim never allocates
+  claim never frees
 
   if placement_problem(day, booking) is some(problem) { return :invalid(problem) }
   if travel_problem(travel, booking.building) is some(problem) { return :invalid(problem) }
@@ -56,6 +62,9 @@ export fn check(day: Day, booking: Booking, travel: TravelTable) -> Answer {
 // Checks the booking, and adds it to the day if the answer is no_conflict. Any other answer leaves
 // the day as it was.
 export fn book(edit day: Day, booking: Booking, travel: TravelTable) -> Answer {
+  claim never allocates
+  claim never frees
+
   answer = check(day, booking, travel)
   if answer is :no_conflict {
     end = booking.start + booking.length
@@ -70,6 +79,9 @@ export fn book(edit day: Day, booking: Booking, travel: TravelTable) -> Answer {
 // an existing booking, so that the booking doesn't clash with itself. A problem leaves the day as
 // it was.
 export fn unbook(edit day: Day, booking: Booking) -> Problem? {
+  claim never allocates
+  claim never frees
+
   if placement_problem(day, booking) is some(problem) { return problem }
   bitmap.set_range(edit day.booked, booking.start, booking.start + booking.length, false)
   none
@@ -92,6 +104,8 @@ fn travel_problem(travel: TravelTable, building: Building) -> Problem? {
 }
 
 fn travel_time(travel: TravelTable, from: Building, to: Building) -> Int {
+  require from < travel.building_count, travel_problem(travel, to) is none
+
   if from == to { 0 } else { travel.slots[Int(from) * travel.building_count + to] }
 }
 
