@@ -1,11 +1,12 @@
 // Scans and changes a day's bitmap, a word at a time.
 
 import ./plain
+import ./rules { is_free, is_previous, one_previous }
 import ./schedule { Bitmap, Slot, slots_per_day, slots_per_word, words_per_day }
 
 // Returns the first booked slot from `start` on.
 pub fn first_booked(booked: Bitmap, start: Slot) -> Slot? {
-  tested claim same as plain.first_booked
+  claim same as plain.first_booked
 
   var mask = ~low_bits(start % slots_per_word)
   for index in start / slots_per_word..words_per_day {
@@ -19,13 +20,29 @@ pub fn first_booked(booked: Bitmap, start: Slot) -> Slot? {
 
 // Returns the last booked slot before `end`.
 pub fn last_booked(booked: Bitmap, end: Slot) -> Slot? {
-  tested claim same as plain.last_booked
+  claim same as plain.last_booked
+  claim match result {
+    some(slot) => is_previous(booked, slot, end)
+    none => is_free(booked, 0, end)
+  }
 
   var mask = low_bits(end % slots_per_word)
   for index in reverse 0..end / slots_per_word + 1 {
+    invariant is_free(booked, index * slots_per_word, end)
+    invariant mask
+      == if index > end / slots_per_word { low_bits(end % slots_per_word) } else { u32.max_value() }
+
     word = booked[index] & mask
+    prove every bit in 0..32 {
+      has_bit32(word, bit) == (has_bit32(booked[index], bit) and index * slots_per_word + bit < end)
+    }
+
+    prove every bit in 32 - word.leading_zeros()..32 { not has_bit32(word, bit) }
     if word != 0 {
-      return (index + 1) * slots_per_word - 1 - word.leading_zeros()
+      slot = (index + 1) * slots_per_word - 1 - word.leading_zeros()
+      prove is_previous(booked, slot, end)
+      proof one_previous(booked, end)
+      return slot
     }
 
     mask = u32.max_value()
@@ -35,10 +52,20 @@ pub fn last_booked(booked: Bitmap, end: Slot) -> Slot? {
 }
 
 pub fn count_booked(booked: Bitmap) -> Int {
-  tested claim same as plain.count_booked
+  claim same as plain.count_booked
 
   var count = 0
-  for word in booked { count += word.count_ones() }
+  for index, word in booked {
+    invariant count == plain.count_booked.after(index * slots_per_word).count
+
+    prove every bits in 0..slots_per_word + 1 {
+      plain.count_booked.after(index * slots_per_word + bits).count
+        == count + ones_below(word, bits)
+    }
+
+    count += word.count_ones()
+  }
+
   count
 }
 
@@ -63,4 +90,23 @@ fn low_bits(count: Int) -> u32 {
   require 0 <= count < slots_per_word
 
   (u32(1) << count) - 1
+}
+
+spec fn ones_below(word: u32, bits: Int) -> Int {
+  if bits <= 0 {
+    0
+  } else if bits >= slots_per_word {
+    word.count_ones()
+  } else {
+    (word & low_bits(bits)).count_ones()
+  }
+}
+
+proof fn one_more_bit(word: u32, bit: Int) {
+  require 0 <= bit < slots_per_word
+
+  about ones_below
+  claim ones_below(word, bit + 1) == ones_below(word, bit) + Int(has_bit32(word, bit)) by {
+    cases bit
+  }
 }

@@ -3,6 +3,7 @@
 // A panic would abort the calendar.
 must not panic
 must terminate
+must be proved
 
 import ./bitmap
 import ./plain
@@ -14,7 +15,7 @@ import ./schedule {
 // Returns the booking's first conflict, and the slot where it begins. It changes nothing, so call
 // it as often as you like while a booking is dragged.
 export fn check(day: Day, booking: Booking, travel: TravelTable) -> Answer {
-  tested claim same as plain.check
+  claim same as plain.check
   claim never allocates
   claim never frees
 

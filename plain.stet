@@ -1,6 +1,7 @@
 // The clash check, one slot at a time. It's the reference for the word-at-a-time check, so it's
 // written to be obvious, and shares no code with that one.
 
+import ./rules { is_free, is_previous }
 import ./schedule {
   Answer, Bitmap, Booking, Conflict, Day, Slot, TravelTable, half_day_slots, slots_per_day,
 }
@@ -71,6 +72,11 @@ pub fn first_booked(booked: Bitmap, start: Slot) -> Slot? {
 
 // Returns the last booked slot before `end`.
 pub fn last_booked(booked: Bitmap, end: Slot) -> Slot? {
+  claim match result {
+    some(slot) => is_previous(booked, slot, end)
+    none => is_free(booked, 0, end)
+  }
+
   for slot in reverse 0..end {
     if is_set(booked, slot) { return slot }
   }
