@@ -7,6 +7,7 @@ must be proved
 
 import ./bitmap
 import ./plain
+import ./rules
 import ./schedule {
   Answer, Booking, Building, Conflict, ConflictKind, Day, Problem, Slot, TravelTable,
   half_day_slots, slots_per_day,
@@ -15,6 +16,9 @@ import ./schedule {
 // Returns the booking's first conflict, and the slot where it begins. It changes nothing, so call
 // it as often as you like while a booking is dragged.
 export fn check(day: Day, booking: Booking, travel: TravelTable) -> Answer {
+  claim (result is :no_conflict) == rules.is_acceptable(day, booking, travel)
+  claim if result is :conflict(conflict) { rules.is_first_conflict(day, booking, travel, conflict) }
+  claim if result is :invalid(problem) { rules.has_problem(day, booking, travel, problem) }
   claim same as plain.check
   claim never allocates
   claim never frees

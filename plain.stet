@@ -1,7 +1,7 @@
 // The clash check, one slot at a time. It's the reference for the word-at-a-time check, so it's
 // written to be obvious, and shares no code with that one.
 
-import ./rules { is_free, is_previous }
+import ./rules { booked_before, is_free, is_next, is_previous }
 import ./schedule {
   Answer, Bitmap, Booking, Conflict, Day, Slot, TravelTable, half_day_slots, slots_per_day,
 }
@@ -63,6 +63,11 @@ pub fn check(day: Day, booking: Booking, travel: TravelTable) -> Answer {
 
 // Returns the first booked slot from `start` on.
 pub fn first_booked(booked: Bitmap, start: Slot) -> Slot? {
+  claim match result {
+    some(slot) => is_next(booked, slot, start)
+    none => is_free(booked, start, slots_per_day)
+  }
+
   for slot in start..slots_per_day {
     if is_set(booked, slot) { return slot }
   }
@@ -85,8 +90,12 @@ pub fn last_booked(booked: Bitmap, end: Slot) -> Slot? {
 }
 
 pub fn count_booked(booked: Bitmap) -> Int {
+  claim result == booked_before(booked, slots_per_day)
+
   var count = 0
   for slot in 0..slots_per_day {
+    invariant count == booked_before(booked, slot)
+
     if is_set(booked, slot) { count += 1 }
   }
 

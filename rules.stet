@@ -1,7 +1,7 @@
 // The terms that the claims use, taken from SPEC.md. None of this is built, and it calls none of
 // the code that it judges.
 
-import ./schedule { Bitmap }
+import ./schedule { Bitmap, Booking, Building, Conflict, Day, Problem, TravelTable }
 
 pub spec fn has_slot(booked: Bitmap, slot: Int) -> Bool {
   0 <= slot < 288 and has_bit32(booked[slot / 32], slot % 32)
@@ -14,6 +14,116 @@ pub spec fn is_free(booked: Bitmap, start: Int, end: Int) -> Bool {
 // The slot is the last booked one before `end`.
 pub spec fn is_previous(booked: Bitmap, slot: Int, end: Int) -> Bool {
   slot < end and has_slot(booked, slot) and is_free(booked, slot + 1, end)
+}
+
+// The slot is the first booked one from `start` on.
+pub spec fn is_next(booked: Bitmap, slot: Int, start: Int) -> Bool {
+  start <= slot and has_slot(booked, slot) and is_free(booked, start, slot)
+}
+
+// The number of booked slots before `end`.
+pub spec fn booked_before(booked: Bitmap, end: Int) -> Int {
+  if end <= 0 {
+    0
+  } else {
+    booked_before(booked, end - 1) + Int(has_slot(booked, end - 1))
+  }
+}
+
+pub spec fn booked_total(day: Day) -> Int { booked_before(day.booked, 288) }
+
+pub spec fn end_of(booking: Booking) -> Int { booking.start + booking.length }
+
+pub spec fn covers(booking: Booking, slot: Int) -> Bool { booking.start <= slot < end_of(booking) }
+
+// A gap of this many slots is too short to get from one building to the other.
+spec fn is_rushed(travel: TravelTable, from: Building, to: Building, gap: Int) -> Bool {
+  from != to and travel.slots.get(from * travel.building_count + to) is some(time) and gap < time
+}
+
+// At this slot of the booking, the resource can't yet have come from the neighbour before it.
+spec fn is_too_soon(day: Day, booking: Booking, travel: TravelTable, slot: Int) -> Bool {
+  any previous in 0..288 {
+    is_previous(day.booked, previous, booking.start)
+      and is_rushed(travel, day.buildings[previous], booking.building, slot - previous - 1)
+  }
+}
+
+// At this slot of the booking, the resource must already have left for the neighbour after it.
+spec fn is_too_late(day: Day, booking: Booking, travel: TravelTable, slot: Int) -> Bool {
+  any next in 0..288 {
+    is_next(day.booked, next, end_of(booking))
+      and is_rushed(travel, booking.building, day.buildings[next], next - slot - 1)
+  }
+}
+
+pub spec fn overlaps(day: Day, booking: Booking) -> Bool {
+  not is_free(day.booked, booking.start, end_of(booking))
+}
+
+pub spec fn is_too_short(booking: Booking) -> Bool { booking.is_half_day and booking.length < 48 }
+
+pub spec fn lacks_buffer(day: Day, booking: Booking, travel: TravelTable) -> Bool {
+  is_too_soon(day, booking, travel, booking.start)
+    or is_too_late(day, booking, travel, end_of(booking) - 1)
+}
+
+pub spec fn exceeds_cap(day: Day, booking: Booking) -> Bool {
+  booked_total(day) + booking.length > day.daily_cap
+}
+
+// The booking breaks the conflict's rule and no earlier one, and the conflict's slot is the first
+// of the booking's that breaks it.
+pub spec fn is_first_conflict(
+  day: Day,
+  booking: Booking,
+  travel: TravelTable,
+  conflict: Conflict,
+) -> Bool {
+  slot = conflict.slot
+  is_first_slot = slot == booking.start
+  covers(booking, slot) and match conflict.kind {
+    :overlap => is_next(day.booked, slot, booking.start)
+    :too_short_for_half_day =>
+      not overlaps(day, booking) and is_too_short(booking) and is_first_slot
+    :missing_travel_buffer => not overlaps(day, booking)
+      and not is_too_short(booking)
+      and if is_too_soon(day, booking, travel, booking.start) {
+        is_first_slot
+      } else {
+        is_too_late(day, booking, travel, slot)
+          and (is_first_slot or not is_too_late(day, booking, travel, slot - 1))
+      }
+    :daily_cap_exceeded => not overlaps(day, booking)
+      and not is_too_short(booking)
+      and not lacks_buffer(day, booking, travel)
+      and booked_total(day) + (slot - booking.start) >= day.daily_cap
+      and (is_first_slot or booked_total(day) + (slot - booking.start) == day.daily_cap)
+  }
+}
+
+pub spec fn is_inside_day(booking: Booking) -> Bool { 0 <= booking.start < end_of(booking) <= 288 }
+
+pub spec fn has_problem(day: Day, booking: Booking, travel: TravelTable, problem: Problem) -> Bool {
+  count = Int(travel.building_count)
+  match problem {
+    :wrong_resource => booking.resource != day.resource
+    :bad_slot_range => not is_inside_day(booking)
+    :bad_travel_table => travel.slots.size != count * count
+    :unknown_building => booking.building >= count
+    :unknown_neighbour_building => any slot in 0..288 {
+      (is_previous(day.booked, slot, booking.start) or is_next(day.booked, slot, end_of(booking)))
+        and day.buildings[slot] >= count
+    }
+  }
+}
+
+pub spec fn is_acceptable(day: Day, booking: Booking, travel: TravelTable) -> Bool {
+  (every problem: Problem { not has_problem(day, booking, travel, problem) })
+    and not overlaps(day, booking)
+    and not is_too_short(booking)
+    and not lacks_buffer(day, booking, travel)
+    and not exceeds_cap(day, booking)
 }
 
 pub proof fn one_previous(booked: Bitmap, end: Int) {
