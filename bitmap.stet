@@ -1,7 +1,7 @@
 // Scans and changes a day's bitmap, a word at a time.
 
 import ./plain
-import ./rules { is_free, is_previous, one_previous }
+import ./rules { has_slot, is_free, is_previous, one_previous }
 import ./schedule { Bitmap, Slot, slots_per_day, slots_per_word, words_per_day }
 
 // Returns the first booked slot from `start` on.
@@ -72,6 +72,10 @@ pub fn count_booked(booked: Bitmap) -> Int {
 // Marks the slots from `start` up to `end` as booked or as free.
 pub fn set_range(edit booked: Bitmap, start: Int, end: Int, is_booked: Bool) {
   require 0 <= start <= end <= slots_per_day
+  claim every slot in 0..slots_per_day {
+    has_slot(booked, slot)
+      == if start <= slot < end { is_booked } else { has_slot(old booked, slot) }
+  }
 
   for index in 0..words_per_day {
     mask = slots_before(end, index) & ~slots_before(start, index)
@@ -81,6 +85,10 @@ pub fn set_range(edit booked: Bitmap, start: Int, end: Int, is_booked: Bool) {
 
 // Returns the bits of the word at `index` that stand for slots before `end`.
 fn slots_before(end: Size, index: Size) -> u32 {
+  claim every bit in 0..32 {
+    has_bit32(result, bit) == (index * slots_per_word + bit < end)
+  }
+
   count = end - index * slots_per_word
   if count <= 0 { 0 } else if count < slots_per_word { low_bits(count) } else { u32.max_value() }
 }

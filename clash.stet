@@ -67,6 +67,12 @@ export fn check(day: Day, booking: Booking, travel: TravelTable) -> Answer {
 // Checks the booking, and adds it to the day if the answer is no_conflict. Any other answer leaves
 // the day as it was.
 export fn book(edit day: Day, booking: Booking, travel: TravelTable) -> Answer {
+  claim result == check(old day, booking, travel)
+  claim if result is :no_conflict { rules.is_added(old day, booking, day) } else { day == old day }
+
+  // These two judge the day that's left, and not the test that the booking passed.
+  claim if result is :no_conflict { rules.booked_total(day) <= day.daily_cap }
+  claim if rules.is_travelable(old day, travel) { rules.is_travelable(day, travel) }
   claim never allocates
   claim never frees
 
@@ -75,6 +81,8 @@ export fn book(edit day: Day, booking: Booking, travel: TravelTable) -> Answer {
     end = booking.start + booking.length
     bitmap.set_range(edit day.booked, booking.start, end, true)
     day.buildings[booking.start..end].fill(booking.building)
+    proof rules.adding_raises_total(old day, booking, day)
+    proof rules.adding_keeps_travelable(old day, booking, day, travel)
   }
 
   answer
@@ -84,6 +92,14 @@ export fn book(edit day: Day, booking: Booking, travel: TravelTable) -> Answer {
 // an existing booking, so that the booking doesn't clash with itself. A problem leaves the day as
 // it was.
 export fn unbook(edit day: Day, booking: Booking) -> Problem? {
+  claim (result is none) == (booking.resource == day.resource and rules.is_inside_day(booking))
+  claim day == Day { ..old day, booked: day.booked }
+  claim every slot in 0..slots_per_day {
+    rules.has_slot(day.booked, slot)
+      == (rules.has_slot(old day.booked, slot)
+        and not (result is none and rules.covers(booking, slot)))
+  }
+
   claim never allocates
   claim never frees
 

@@ -126,6 +126,54 @@ pub spec fn is_acceptable(day: Day, booking: Booking, travel: TravelTable) -> Bo
     and not exceeds_cap(day, booking)
 }
 
+// The resource can get from each booked slot to the next in time.
+pub spec fn is_travelable(day: Day, travel: TravelTable) -> Bool {
+  every first in 0..288 {
+    every second in 0..288 {
+      if has_slot(day.booked, second) and is_previous(day.booked, first, second) {
+        not is_rushed(travel, day.buildings[first], day.buildings[second], second - first - 1)
+      }
+    }
+  }
+}
+
+// `after` is `before` with the booking added, in slots that were free.
+pub spec fn is_added(before: Day, booking: Booking, after: Day) -> Bool {
+  after.resource == before.resource
+    and after.daily_cap == before.daily_cap
+    and every slot in 0..288 {
+      if covers(booking, slot) {
+        not has_slot(before.booked, slot)
+          and has_slot(after.booked, slot)
+          and after.buildings[slot] == booking.building
+      } else {
+        has_slot(after.booked, slot) == has_slot(before.booked, slot)
+          and after.buildings[slot] == before.buildings[slot]
+      }
+    }
+}
+
+pub proof fn adding_raises_total(before: Day, booking: Booking, after: Day) {
+  require is_inside_day(booking), is_added(before, booking, after)
+  claim booked_total(after) == booked_total(before) + booking.length
+
+  prove every end in 0..289 {
+    booked_before(after.booked, end)
+      == booked_before(before.booked, end) + max(min(end, end_of(booking)) - booking.start, 0)
+  }
+}
+
+pub proof fn adding_keeps_travelable(
+  before: Day,
+  booking: Booking,
+  after: Day,
+  travel: TravelTable,
+) {
+  require is_inside_day(booking), is_added(before, booking, after)
+  require not lacks_buffer(before, booking, travel)
+  claim if is_travelable(before, travel) { is_travelable(after, travel) }
+}
+
 pub proof fn one_previous(booked: Bitmap, end: Int) {
   claim every a in 0..288 {
     every b in 0..288 {
