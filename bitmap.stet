@@ -1,7 +1,7 @@
 // Scans and changes a day's bitmap, a word at a time.
 
 import ./plain
-import ./rules { has_slot, is_free, is_previous, one_previous }
+import ./rules { has_slot, is_free, is_previous }
 import ./schedule { Bitmap, Slot, slots_per_day, slots_per_word, words_per_day }
 
 // Returns the first booked slot from `start` on.
@@ -41,7 +41,6 @@ pub fn last_booked(booked: Bitmap, end: Slot) -> Slot? {
     if word != 0 {
       slot = (index + 1) * slots_per_word - 1 - word.leading_zeros()
       prove is_previous(booked, slot, end)
-      proof one_previous(booked, end)
       return slot
     }
 
@@ -58,6 +57,7 @@ pub fn count_booked(booked: Bitmap) -> Int {
   for index, word in booked {
     invariant count == plain.count_booked.after(index * slots_per_word).count
 
+    // One step here stands for 32 passes of the plain loop.
     prove every bits in 0..slots_per_word + 1 {
       plain.count_booked.after(index * slots_per_word + bits).count
         == count + ones_below(word, bits)
@@ -100,6 +100,7 @@ fn low_bits(count: Int) -> u32 {
   (u32(1) << count) - 1
 }
 
+// The number of bits that are set among the word's lowest `bits`.
 spec fn ones_below(word: u32, bits: Int) -> Int {
   if bits <= 0 {
     0

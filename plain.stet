@@ -94,8 +94,6 @@ pub fn count_booked(booked: Bitmap) -> Int {
 
   var count = 0
   for slot in 0..slots_per_day {
-    invariant count == booked_before(booked, slot)
-
     if is_set(booked, slot) { count += 1 }
   }
 

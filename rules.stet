@@ -173,11 +173,3 @@ pub proof fn adding_keeps_travelable(
   require not lacks_buffer(before, booking, travel)
   claim if is_travelable(before, travel) { is_travelable(after, travel) }
 }
-
-pub proof fn one_previous(booked: Bitmap, end: Int) {
-  claim every a in 0..288 {
-    every b in 0..288 {
-      if is_previous(booked, a, end) and is_previous(booked, b, end) { a == b }
-    }
-  }
-}
