@@ -1,2 +1,61 @@
 # clash
-A booking clash checker for a scheduling program in C. See SPEC.md.
+A booking clash checker for a room and equipment scheduling program in C. It checks a proposed booking against one resource's day, a bitmap of 288 five-minute slots, in about 10 ns and without touching the heap.
+
+## Build it
+    stet release clash.stet --lib c -o out
+    cc -O2 -iquote out hosts/c/calendar.c out/libclash.a -o out/calendar
+    out/calendar
+
+That runs a small caller, which drags a workshop across a day and prints each answer. out/clash.h documents every type.
+
+## Use it
+```c
+#include "clash.h"
+#include <stdio.h>
+
+int main(void) {
+  // Going from building a to building b takes times[a * 2 + b] slots.
+  const uint16_t times[] = {0, 3, 4, 0};
+  clash_TravelTable travel = {.building_count = 2, .slots = {times, 4}};
+  clash_Day day = {.resource = 7, .daily_cap = 96};
+
+  clash_Booking lecture = {.resource = 7, .building = 0, .start = 108, .length = 12};
+  if (clash_book(&day, &lecture, &travel).kind != clash_Answer_no_conflict) return 1;
+
+  clash_Booking dragged = {.resource = 7, .building = 1, .start = 121, .length = 6};
+  clash_Answer answer = clash_check(&day, &dragged, &travel);
+  if (answer.kind == clash_Answer_conflict &&
+      answer.conflict.kind == clash_ConflictKind_missing_travel_buffer) {
+    printf("no time to travel, at slot %d\n", (int)answer.conflict.slot);  // 121
+  }
+}
+```
+
+| Function | What it does |
+|-|-|
+| `clash_check` | Answers `no_conflict`, a `conflict`, or `invalid` with the reason, such as a booking that runs off the day |
+| `clash_book` | Gives the same answer, and adds the booking to the day if it's `no_conflict` |
+| `clash_unbook` | Frees a booking's slots. To drag an existing booking, unbook it from a copy of the day, and check against the copy |
+
+A day is a plain struct that you own, and you may fill it in yourself. It holds the building of each booked slot, which is how the check knows where the neighbours are. The library keeps no state, so threads only need a lock around a day that one of them changes.
+
+The first conflict in this table is the one that's reported.
+
+| Conflict | When | Its slot is the booking's first that |
+|-|-|-|
+| `overlap` | One of its slots is already booked | is already booked |
+| `too_short_for_half_day` | It has `is_half_day` set, and fewer than 48 slots | it covers |
+| `missing_travel_buffer` | The gap to a neighbour in another building is shorter than the travel time | is needed for the journey |
+| `daily_cap_exceeded` | The day would have more than `daily_cap` slots booked | doesn't fit under the cap |
+
+## What's proved
+For every day, booking and travel table:
+- A booking is accepted exactly when the request is valid and it has none of the four conflicts. A conflict that's reported is the first, at the slot that the table gives, and a reason for `invalid` is a true one.
+- The word-at-a-time check gives the same answer as the slot-by-slot one in plain.stet.
+- An accepted booking takes its own slots, which were free, and changes nothing else. A refused one changes nothing.
+- Once a booking is accepted, the day's booked slots don't exceed its cap.
+- If a day left time for every journey, it still does after `clash_book`. That isn't promised of `clash_unbook` (see NOTES.md).
+- `clash_unbook` frees exactly the booking's slots, or none if it's for another resource or isn't inside the day.
+- No call allocates, frees, panics or loops forever.
+
+rules.stet defines the terms that those proofs use. The struct layout as C sees it, and the caller in hosts/c/, are only tested, and the speed is only measured. C has to pass valid pointers and the travel table's true size, and the table mustn't lie inside the day that's being booked.
