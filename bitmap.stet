@@ -1,72 +1,95 @@
 // Scans and changes a day's bitmap, a word at a time.
 
+import hint
 import ./plain
 import ./rules { has_slot, is_free, is_previous }
 import ./schedule { Bitmap, Slot, slots_per_day, slots_per_word, words_per_day }
 
-// Returns the first booked slot from `start` on.
-pub fn first_booked(booked: Bitmap, start: Slot) -> Slot? {
-  claim same as plain.first_booked
+// The scans read two words as one, so a day is four pairs and then the last word by itself.
+const slots_per_pair = 2 * slots_per_word
+const pairs_per_day = words_per_day / 2
+const last_word = words_per_day - 1
+const last_word_start = last_word * slots_per_word
 
-  var mask = ~low_bits(start % slots_per_word)
-  for index in start / slots_per_word..words_per_day {
-    word = booked[index] & mask
-    if word != 0 { return index * slots_per_word + word.trailing_zeros() }
-    mask = u32.max_value()
+// Returns the first booked slot from `start` on, or the end of the day if there's none.
+pub inline fn free_until(booked: Bitmap, start: Slot) -> Size {
+  tested claim result == (plain.first_booked(booked, start) else slots_per_day)
+
+  if start >= last_word_start {
+    hint.cold_path()
+    word = booked[last_word] >> (start % slots_per_word)
+    if word == 0 { return slots_per_day }
+
+    // This is the one guard that a build keeps. With none at all, stet writes a library that only
+    // links if its caller also compiles clash_rt.c.
+    slot: Slot = start + word.trailing_zeros()
+    return slot
   }
 
-  none
+  // This pair begins at the word that has `start`, so it sees at least 33 slots ahead. That's
+  // enough to find most overlaps without the loop.
+  ahead = pair_at(booked, start / slots_per_word) >> (start % slots_per_word)
+  if ahead != 0 { return start + ahead.trailing_zeros() }
+
+  // A `for` here would be vectorized, which is slower for three passes.
+  var index = start / slots_per_pair + 1
+  while index < pairs_per_day {
+    pair = pair_at(booked, 2 * index)
+    if pair != 0 { return index * slots_per_pair + pair.trailing_zeros() }
+    index += 1
+  }
+
+  last_word_start + booked[last_word].trailing_zeros()
 }
 
 // Returns the last booked slot before `end`.
-pub fn last_booked(booked: Bitmap, end: Slot) -> Slot? {
-  claim same as plain.last_booked
-  claim match result {
+pub inline fn last_booked(booked: Bitmap, end: Slot) -> Slot? {
+  tested claim same as plain.last_booked
+  tested claim match result {
     some(slot) => is_previous(booked, slot, end)
     none => is_free(booked, 0, end)
   }
 
-  var mask = low_bits(end % slots_per_word)
-  for index in reverse 0..end / slots_per_word + 1 {
-    invariant is_free(booked, index * slots_per_word, end)
-    invariant mask
-      == if index > end / slots_per_word { low_bits(end % slots_per_word) } else { u32.max_value() }
-
-    word = booked[index] & mask
-    prove every bit in 0..32 {
-      has_bit32(word, bit) == (has_bit32(booked[index], bit) and index * slots_per_word + bit < end)
+  var index = end / slots_per_pair
+  if end < last_word_start {
+    pair = pair_at(booked, 2 * index) & ((u64(1) << (end % slots_per_pair)) - 1)
+    if pair != 0 {
+      return (index + 1) * slots_per_pair - 1 - pair.leading_zeros()
     }
+  } else {
+    hint.cold_path()
+    word = booked[last_word] & low_bits(end % slots_per_word)
+    if word != 0 { return slots_per_day - 1 - word.leading_zeros() }
+  }
 
-    prove every bit in 32 - word.leading_zeros()..32 { not has_bit32(word, bit) }
-    if word != 0 {
-      slot = (index + 1) * slots_per_word - 1 - word.leading_zeros()
-      prove is_previous(booked, slot, end)
-      return slot
+  while index > 0 {
+    index -= 1
+    pair = pair_at(booked, 2 * index)
+    if pair != 0 {
+      return (index + 1) * slots_per_pair - 1 - pair.leading_zeros()
     }
-
-    mask = u32.max_value()
   }
 
   none
 }
 
-pub fn count_booked(booked: Bitmap) -> Int {
-  claim same as plain.count_booked
+// A sum of these counts would be vectorized, which is slower than subtracting them.
+pub inline fn count_free(booked: Bitmap) -> Int {
+  tested claim result == slots_per_day - plain.count_booked(booked)
 
-  var count = 0
-  for index, word in booked {
-    invariant count == plain.count_booked.after(index * slots_per_word).count
+  slots_per_day
+    - pair_at(booked, 0).count_ones()
+    - pair_at(booked, 2).count_ones()
+    - pair_at(booked, 4).count_ones()
+    - pair_at(booked, 6).count_ones()
+    - booked[last_word].count_ones()
+}
 
-    // One step here stands for 32 passes of the plain loop.
-    prove every bits in 0..slots_per_word + 1 {
-      plain.count_booked.after(index * slots_per_word + bits).count
-        == count + ones_below(word, bits)
-    }
+// Returns the word at `index` and the one after it, which compiles to one load.
+inline fn pair_at(booked: Bitmap, index: Int) -> u64 {
+  require 0 <= index < last_word
 
-    count += word.count_ones()
-  }
-
-  count
+  u64(booked[index]) | (u64(booked[index + 1]) << slots_per_word)
 }
 
 // Marks the slots from `start` up to `end` as booked or as free.

@@ -1,21 +1,32 @@
+import arrays
 import ./helpers { booking_in, day_with }
 
 test "a lone booked slot is found from its own side, and only from there" {
   slot = each(0..288)
   booked = day_with([booking_in(0, slot, 1)]).booked
-  expect count_booked(booked) == 1
+  expect count_free(booked) == 287
   for from in 0..288 {
-    expect first_booked(booked, from) == if from <= slot { some(slot) } else { none }
+    expect free_until(booked, from) == if from <= slot { slot } else { 288 }
     expect last_booked(booked, from) == if slot < from { some(slot) } else { none }
   }
 }
 
 test "an empty day and a full one" {
   (empty, full) = (day_with([]).booked, day_with([booking_in(0, 0, 288)]).booked)
-  expect (count_booked(empty), count_booked(full)) == (0, 288)
-  expect (first_booked(empty, 0), last_booked(empty, 287)) == (none, none)
+  expect (count_free(empty), count_free(full)) == (288, 0)
+  expect (free_until(empty, 0), last_booked(empty, 287)) == (288, none)
   for from in 1..288 {
-    expect first_booked(full, from) == from
+    expect free_until(full, from) == from
     expect last_booked(full, from) == from - 1
+  }
+}
+
+// Generated words are seldom zero, so `used` says which of them to keep.
+test "the scans agree with the plain ones from every slot" (words: Bitmap, used: [Bool; 9]) {
+  booked = arrays.map([0, 1, 2, 3, 4, 5, 6, 7, 8], at => if used[at] { words[at] } else { 0 })
+  expect count_free(booked) == 288 - plain.count_booked(booked)
+  for from in 0..288 {
+    expect free_until(booked, from) == (plain.first_booked(booked, from) else 288)
+    expect last_booked(booked, from) == plain.last_booked(booked, from)
   }
 }

@@ -5,6 +5,7 @@ must not panic
 must terminate
 must be proved
 
+import hint
 import ./bitmap
 import ./plain
 import ./rules
@@ -15,7 +16,7 @@ import ./schedule {
 
 // Returns the booking's first conflict, and the slot where it begins. It changes nothing, so call
 // it as often as you like while a booking is dragged.
-export fn check(day: Day, booking: Booking, travel: TravelTable) -> Answer {
+export inline simd fn check(day: Day, booking: Booking, travel: TravelTable) -> Answer {
   claim (result is :no_conflict) == rules.is_acceptable(day, booking, travel)
   claim if result is :conflict(conflict) { rules.is_first_conflict(day, booking, travel, conflict) }
   claim if result is :invalid(problem) { rules.has_problem(day, booking, travel, problem) }
@@ -23,42 +24,49 @@ export fn check(day: Day, booking: Booking, travel: TravelTable) -> Answer {
   claim never allocates
   claim never frees
 
+  // Nothing here is vector code. `inline` saves a second call inside the function that C calls, and
+  // `simd` adds a version with newer processors' bit instructions.
   if placement_problem(day, booking) is some(problem) { return :invalid(problem) }
   if travel_problem(travel, booking.building) is some(problem) { return :invalid(problem) }
+  (start, end) = (booking.start, booking.start + booking.length)
 
   // One scan finds either an overlap or the next booking.
-  next = bitmap.first_booked(day.booked, booking.start)
-  if next is some(slot) and slot < booking.start + booking.length {
-    return conflict_at(:overlap, slot)
+  next = bitmap.free_until(day.booked, start)
+  if next < end { return conflict_at(:overlap, next) }
+
+  if booking.is_half_day {
+    hint.cold_path()
+    if end < start + half_day_slots { return conflict_at(:too_short_for_half_day, start) }
   }
 
-  if booking.is_half_day and booking.length < half_day_slots {
-    return conflict_at(:too_short_for_half_day, booking.start)
-  }
-
-  // The booking may use the slots from `arrival` up to `departure`.
-  var arrival = 0, departure = slots_per_day
-  if bitmap.last_booked(day.booked, booking.start) is some(slot) {
-    from = day.buildings[slot]
-    if from >= travel.building_count { return :invalid(:unknown_neighbour_building) }
-    arrival = slot + 1 + travel_time(travel, from, booking.building)
-  }
-
-  if next is some(slot) {
-    to = day.buildings[slot]
+  // The booking has to end by `departure`. That's tested later, since any trouble with the
+  // neighbour before it is reported first.
+  var departure = slots_per_day
+  if next < slots_per_day {
+    to = day.buildings[next]
     if to >= travel.building_count { return :invalid(:unknown_neighbour_building) }
-    departure = slot - travel_time(travel, booking.building, to)
+    if to != booking.building { departure = next - travel_time(travel, booking.building, to) }
   }
 
-  if booking.start < arrival { return conflict_at(:missing_travel_buffer, booking.start) }
-  if booking.start + booking.length > departure {
-    return conflict_at(:missing_travel_buffer, max(booking.start, departure))
+  if bitmap.last_booked(day.booked, start) is some(previous) {
+    from = day.buildings[previous]
+    if from >= travel.building_count { return :invalid(:unknown_neighbour_building) }
+    if start <= previous + travel_time(travel, from, booking.building) {
+      hint.cold_path()
+      if from != booking.building { return conflict_at(:missing_travel_buffer, start) }
+    }
   }
 
-  // A day may already be over its cap, if the cap was lowered.
-  slots_left = max(day.daily_cap - bitmap.count_booked(day.booked), 0)
-  if booking.length > slots_left {
-    return conflict_at(:daily_cap_exceeded, booking.start + slots_left)
+  if end > departure {
+    hint.cold_path()
+    return conflict_at(:missing_travel_buffer, max(start, departure))
+  }
+
+  // This is before `start` if the day is already over its cap, as when the cap was lowered.
+  cap_reached = start + day.daily_cap - (slots_per_day - bitmap.count_free(day.booked))
+  if end > cap_reached {
+    hint.cold_path()
+    return conflict_at(:daily_cap_exceeded, max(start, cap_reached))
   }
 
   :no_conflict
@@ -110,10 +118,9 @@ export fn unbook(edit day: Day, booking: Booking) -> Problem? {
 
 fn placement_problem(day: Day, booking: Booking) -> Problem? {
   if booking.resource != day.resource { return :wrong_resource }
-  if booking.start < 0 or not (1 <= booking.length <= slots_per_day - booking.start) {
-    return :bad_slot_range
-  }
-
+  if not (0 <= booking.start < slots_per_day) { return :bad_slot_range }
+  if not (1 <= booking.length <= slots_per_day) { return :bad_slot_range }
+  if booking.start + booking.length > slots_per_day { return :bad_slot_range }
   none
 }
 
@@ -124,10 +131,11 @@ fn travel_problem(travel: TravelTable, building: Building) -> Problem? {
   none
 }
 
+// Returns the table's entry, which callers have to ignore if the two buildings are the same.
 fn travel_time(travel: TravelTable, from: Building, to: Building) -> Int {
   require from < travel.building_count, travel_problem(travel, to) is none
 
-  if from == to { 0 } else { travel.slots[Int(from) * travel.building_count + to] }
+  travel.slots[Int(from) * travel.building_count + to]
 }
 
 fn conflict_at(kind: ConflictKind, slot: Slot) -> Answer { :conflict(Conflict { kind, slot }) }

@@ -102,6 +102,12 @@ test "the buildings have to be in the travel table" {
     == :invalid(:unknown_neighbour_building)
 }
 
+test "an unknown neighbour on either side comes before a missing buffer on the other" {
+  (before, after) = each((u16(0), u16(3)), (u16(3), u16(0)))
+  day = day_with([booking_in(before, 99, 1), booking_in(after, 110, 1)])
+  expect check(day, booking_in(1, 100, 10), campus()) == :invalid(:unknown_neighbour_building)
+}
+
 // A generated Day or Booking would seldom be valid, so tests build them from these.
 data Stay { building: Building where it < 4, start: Slot, length: Int where 1 <= it <= 64 }
 
