@@ -94,26 +94,27 @@ inline fn pair_at(booked: Bitmap, index: Int) -> u64 {
 
 // Marks the slots from `start` up to `end` as booked or as free.
 pub fn set_range(edit booked: Bitmap, start: Int, end: Int, is_booked: Bool) {
-  require 0 <= start <= end <= slots_per_day
-  claim every slot in 0..slots_per_day {
+  require 0 <= start < end <= slots_per_day
+  tested claim every slot in 0..slots_per_day {
     has_slot(booked, slot)
       == if start <= slot < end { is_booked } else { has_slot(old booked, slot) }
   }
 
-  for index in 0..words_per_day {
-    mask = slots_before(end, index) & ~slots_before(start, index)
-    booked[index] = if is_booked { booked[index] | mask } else { booked[index] & ~mask }
+  last = end - 1
+  var index = start / slots_per_word, mask = ~low_bits(start % slots_per_word)
+  while index < last / slots_per_word {
+    booked[index] = with_bits(booked[index], mask, is_booked)
+    index += 1
+    mask = u32.max_value()
   }
+
+  mask &= u32.max_value() >> (slots_per_word - 1 - last % slots_per_word)
+  booked[index] = with_bits(booked[index], mask, is_booked)
 }
 
-// Returns the bits of the word at `index` that stand for slots before `end`.
-fn slots_before(end: Size, index: Size) -> u32 {
-  claim every bit in 0..32 {
-    has_bit32(result, bit) == (index * slots_per_word + bit < end)
-  }
-
-  count = end - index * slots_per_word
-  if count <= 0 { 0 } else if count < slots_per_word { low_bits(count) } else { u32.max_value() }
+// Returns the word with the mask's bits set or cleared.
+fn with_bits(word: u32, mask: u32, is_set: Bool) -> u32 {
+  if is_set { word | mask } else { word & ~mask }
 }
 
 // Returns a word that has just its lowest `count` bits set.

@@ -30,3 +30,15 @@ test "the scans agree with the plain ones from every slot" (words: Bitmap, used:
     expect last_booked(booked, from) == plain.last_booked(booked, from)
   }
 }
+
+test "a range is set and cleared exactly, wherever it meets the edges of words" {
+  start = each(0, 1, 31, 32, 33, 255, 256, 287)
+  for end in start + 1..=288 {
+    range = day_with([booking_in(0, start, end - start)]).booked
+    var empty = [u32(0); 9], full = [u32.max_value(); 9]
+    set_range(edit empty, start, end, true)
+    set_range(edit full, start, end, false)
+    expect empty == range
+    expect full == arrays.map(range, word => ~word)
+  }
+}
