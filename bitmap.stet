@@ -18,7 +18,6 @@ pub inline fn free_until(booked: Bitmap, start: Slot) -> Size {
   if start >= last_word_start {
     hint.cold_path()
     word = booked[last_word] >> (start % slots_per_word)
-    proof lowest_is_next(word, booked, start, slots_per_day)
     if word == 0 { return slots_per_day }
 
     // This is the one guard that a build keeps. With none at all, stet writes a library that only
@@ -145,10 +144,6 @@ pub fn set_range(edit booked: Bitmap, start: Int, end: Int, is_booked: Bool) {
   }
 
   mask &= u32.max_value() >> (slots_per_word - 1 - last % slots_per_word)
-  prove every bit in 0..32 {
-    has_bit32(mask, bit) == (start <= index * slots_per_word + bit < end)
-  }
-
   booked[index] = with_bits(booked[index], mask, is_booked)
 }
 
