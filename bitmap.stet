@@ -18,12 +18,7 @@ pub inline fn free_until(booked: Bitmap, start: Slot) -> Size {
   if start >= last_word_start {
     hint.cold_path()
     word = booked[last_word] >> (start % slots_per_word)
-    if word == 0 { return slots_per_day }
-
-    // This is the one guard that a build keeps. With none at all, stet writes a library that only
-    // links if its caller also compiles clash_rt.c.
-    slot: Slot = start + word.trailing_zeros()
-    return slot
+    return if word == 0 { slots_per_day } else { start + word.trailing_zeros() }
   }
 
   // This pair begins at the word that has `start`, so it sees at least 33 slots ahead. That's

@@ -84,7 +84,7 @@ export fn book(edit day: Day, booking: Booking, travel: TravelTable) -> Answer {
   claim never allocates
   claim never frees
 
-  answer = check(day, booking, travel)
+  answer = check_by_call(day, booking, travel)
   if answer is :no_conflict {
     end = booking.start + booking.length
     bitmap.set_range(edit day.booked, booking.start, end, true)
@@ -114,6 +114,15 @@ export fn unbook(edit day: Day, booking: Booking) -> Problem? {
   if placement_problem(day, booking) is some(problem) { return problem }
   bitmap.set_range(edit day.booked, booking.start, booking.start + booking.length, false)
   none
+}
+
+// With `check` inlined into `book`, the build would keep no guards at all, and stet then writes a
+// library that only links if its caller also compiles clash_rt.c.
+fn check_by_call(day: Day, booking: Booking, travel: TravelTable) -> Answer {
+  claim same as check
+
+  hint.no_inline()
+  check(day, booking, travel)
 }
 
 fn placement_problem(day: Day, booking: Booking) -> Problem? {

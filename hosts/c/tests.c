@@ -6,6 +6,10 @@
 #include <string.h>
 #include <time.h>
 
+#if !defined clash_stet_finishes_check || !defined clash_stet_finishes_unbook
+#error "The header no longer says that check and unbook always return."
+#endif
+
 static const uint16_t two_buildings[] = {0, 3, 5, 0};
 static const clash_TravelTable campus = {.building_count = 2, .slots = {two_buildings, 4}};
 
