@@ -1,5 +1,5 @@
 # clash
-A booking clash checker for a room and equipment scheduling program in C. It checks a proposed booking against one resource's day, a bitmap of 288 five-minute slots, in about 10 ns and without touching the heap.
+A booking clash checker for a room and equipment scheduling program in C. It checks a proposed booking against one resource's day, a bitmap of 288 five-minute slots, in under 10 ns and without touching the heap.
 
 ## Build it
     stet release clash.stet --lib c -o out
@@ -48,6 +48,11 @@ The first conflict in this table is the one that's reported.
 | `missing_travel_buffer` | The gap to a neighbour in another building is shorter than the travel time | is needed for the journey |
 | `daily_cap_exceeded` | The day would have more than `daily_cap` slots booked | doesn't fit under the cap |
 
+## Speed
+hosts/c/campus.c is the load that it's tuned on: 2 million drags over the days of 2,000 resources, which make 400 million checks. Build it as you would the small caller. On a shared 2.1 GHz Xeon it takes about 5.5 s, of which about 2 s is the calendar's own work. Checks at scattered positions take two to three times as long as those that follow a pointer.
+
+A day is 624 bytes, and a check uses about 50 bytes of stack.
+
 ## What's proved
 For every day, booking and travel table:
 - A booking is accepted exactly when the request is valid and it has none of the four conflicts. A conflict that's reported is the first, at the slot that the table gives, and a reason for `invalid` is a true one.
@@ -58,4 +63,4 @@ For every day, booking and travel table:
 - `clash_unbook` frees exactly the booking's slots, or none if it's for another resource or isn't inside the day.
 - No call allocates, frees, panics or loops forever.
 
-rules.stet defines the terms that those proofs use. The struct layout as C sees it, and the caller in hosts/c/, are only tested, and the speed is only measured. C has to pass valid pointers and the travel table's true size, and the table mustn't lie inside the day that's being booked.
+rules.stet defines the terms that those proofs use. The struct layout as C sees it, and the callers in hosts/c/, are only tested, and the speed is only measured. C has to pass valid pointers and the travel table's true size, and the table mustn't lie inside the day that's being booked.
