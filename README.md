@@ -1,5 +1,5 @@
 # clash
-A booking clash checker for a room and equipment scheduling program in C. It checks a proposed booking against one resource's day, a bitmap of 288 five-minute slots, in under 10 ns and without touching the heap.
+A booking clash checker for a room and equipment scheduling program in C. It checks a proposed booking against one resource's day, a bitmap of 288 five-minute slots, in about 10 ns and without touching the heap.
 
 ## Build it
     stet release clash.stet --lib c -o out

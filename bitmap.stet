@@ -1,6 +1,5 @@
 // Scans and changes a day's bitmap, a word at a time.
 
-import hint
 import ./plain
 import ./rules { has_slot, is_free, is_next, is_previous }
 import ./schedule { Bitmap, Slot, slots_per_day, slots_per_word, words_per_day }
@@ -16,7 +15,6 @@ pub inline fn free_until(booked: Bitmap, start: Slot) -> Size {
   claim result == (plain.first_booked(booked, start) else slots_per_day)
 
   if start >= last_word_start {
-    hint.cold_path()
     word = booked[last_word] >> (start % slots_per_word)
     return if word == 0 { slots_per_day } else { start + word.trailing_zeros() }
   }
@@ -63,7 +61,6 @@ pub inline fn last_booked(booked: Bitmap, end: Slot) -> Slot? {
       return (index + 1) * slots_per_pair - 1 - pair.leading_zeros()
     }
   } else {
-    hint.cold_path()
     word = booked[last_word] & low_bits(end % slots_per_word)
     proof highest_is_previous(word, booked, last_word_start, end)
     if word != 0 { return slots_per_day - 1 - word.leading_zeros() }

@@ -1,4 +1,3 @@
-import arrays
 import ./helpers { booking_in, day_with }
 
 test "a lone booked slot is found from its own side, and only from there" {
@@ -23,7 +22,11 @@ test "an empty day and a full one" {
 
 // Generated words are seldom zero, so `used` says which of them to keep.
 test "the scans agree with the plain ones from every slot" (words: Bitmap, used: [Bool; 9]) {
-  booked = arrays.map([0, 1, 2, 3, 4, 5, 6, 7, 8], at => if used[at] { words[at] } else { 0 })
+  var booked = [u32(0); 9]
+  for at in 0..9 {
+    if used[at] { booked[at] = words[at] }
+  }
+
   expect count_free(booked) == 288 - plain.count_booked(booked)
   for from in 0..288 {
     expect free_until(booked, from) == (plain.first_booked(booked, from) else 288)
@@ -39,6 +42,6 @@ test "a range is set and cleared exactly, wherever it meets the edges of words" 
     set_range(edit empty, start, end, true)
     set_range(edit full, start, end, false)
     expect empty == range
-    expect full == arrays.map(range, word => ~word)
+    for at in 0..9 { expect full[at] == ~range[at] }
   }
 }

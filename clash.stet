@@ -5,7 +5,6 @@ must not panic
 must terminate
 must be proved
 
-import hint
 import ./bitmap
 import ./plain
 import ./rules
@@ -34,42 +33,39 @@ export inline simd fn check(day: Day, booking: Booking, travel: TravelTable) -> 
   next = bitmap.free_until(day.booked, start)
   if next < end { return conflict_at(:overlap, next) }
 
-  if booking.is_half_day {
-    hint.cold_path()
-    if end < start + half_day_slots { return conflict_at(:too_short_for_half_day, start) }
+  if booking.is_half_day and end < start + half_day_slots {
+    return conflict_at(:too_short_for_half_day, start)
   }
 
-  // The booking has to end by `departure`. That's tested later, since any trouble with the
-  // neighbour before it is reported first.
-  var departure = slots_per_day
+  // Travel lets the booking keep its slots up to here, and none if it starts too soon.
+  var usable_until = slots_per_day
   if next < slots_per_day {
     to = day.buildings[next]
     if to >= travel.building_count { return :invalid(:unknown_neighbour_building) }
-    if to != booking.building { departure = next - travel_time(travel, booking.building, to) }
+    if to != booking.building {
+      usable_until = next - travel_time(travel, booking.building, to)
+    }
   }
 
   if bitmap.last_booked(day.booked, start) is some(previous) {
     from = day.buildings[previous]
     if from >= travel.building_count { return :invalid(:unknown_neighbour_building) }
-    if start <= previous + travel_time(travel, from, booking.building) {
-      hint.cold_path()
-      if from != booking.building { return conflict_at(:missing_travel_buffer, start) }
+    if from != booking.building
+        and start <= previous + travel_time(travel, from, booking.building) {
+      usable_until = start
     }
-  }
-
-  if end > departure {
-    hint.cold_path()
-    return conflict_at(:missing_travel_buffer, max(start, departure))
   }
 
   // This is before `start` if the day is already over its cap, as when the cap was lowered.
   cap_reached = start + day.daily_cap - (slots_per_day - bitmap.count_free(day.booked))
-  if end > cap_reached {
-    hint.cold_path()
-    return conflict_at(:daily_cap_exceeded, max(start, cap_reached))
+
+  // Testing for the usual answer first keeps the work of naming a conflict off its path.
+  if end <= usable_until and end <= cap_reached { return :no_conflict }
+  if end > usable_until {
+    return conflict_at(:missing_travel_buffer, max(start, usable_until))
   }
 
-  :no_conflict
+  conflict_at(:daily_cap_exceeded, max(start, cap_reached))
 }
 
 // Checks the booking, and adds it to the day if the answer is no_conflict. Any other answer leaves
@@ -116,12 +112,11 @@ export fn unbook(edit day: Day, booking: Booking) -> Problem? {
   none
 }
 
-// With `check` inlined into `book`, the build would keep no guards at all, and stet then writes a
-// library that only links if its caller also compiles clash_rt.c.
-fn check_by_call(day: Day, booking: Booking, travel: TravelTable) -> Answer {
+// `simd` keeps this from being inlined into `book`. If it were, the build would keep no guards at
+// all, and stet then writes a library that only links if its caller also compiles clash_rt.c.
+simd fn check_by_call(day: Day, booking: Booking, travel: TravelTable) -> Answer {
   claim same as check
 
-  hint.no_inline()
   check(day, booking, travel)
 }
 
