@@ -19,6 +19,7 @@
 - A half-day booking may start at any slot, and may be longer than 48 slots.
 - A booking's neighbours are the nearest booked slots before and after it. Bookings further off aren't compared with it.
 - Travel times may differ by direction. Staying in one building needs no buffer, whatever the table says.
-- A request that makes no sense is answered as invalid before any conflict is looked for. The exception is a neighbour's building that isn't in the table, which is found when travel is checked.
+- A request that makes no sense is answered as invalid before any conflict is looked for. The exception is a neighbour's building that isn't in the table, which is found when travel is checked: after an overlap or a short half day, and before a missing buffer on either side or the cap.
+- A request that's invalid in several ways is given the first of these reasons: wrong resource, bad slot range, bad travel table, unknown building, unknown neighbour's building. `unbook` has only the first two.
 - A day whose cap was lowered below what's booked takes nothing more, and the conflict is at the booking's first slot.
 - A day doesn't record which booking holds a slot, so `unbook` frees the slots that it's given, whoever booked them. Slots that are already free stay free.

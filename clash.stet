@@ -18,7 +18,7 @@ import ./schedule {
 export inline simd fn check(day: Day, booking: Booking, travel: TravelTable) -> Answer {
   claim (result is :no_conflict) == rules.is_acceptable(day, booking, travel)
   claim if result is :conflict(conflict) { rules.is_first_conflict(day, booking, travel, conflict) }
-  claim if result is :invalid(problem) { rules.has_problem(day, booking, travel, problem) }
+  claim if result is :invalid(problem) { rules.is_first_problem(day, booking, travel, problem) }
   claim same as plain.check
   claim never allocates
   claim never frees
@@ -97,6 +97,10 @@ export fn book(edit day: Day, booking: Booking, travel: TravelTable) -> Answer {
 // it was.
 export fn unbook(edit day: Day, booking: Booking) -> Problem? {
   claim (result is none) == (booking.resource == day.resource and rules.is_inside_day(booking))
+  claim if result is some(problem) {
+    problem == if booking.resource != day.resource { :wrong_resource } else { :bad_slot_range }
+  }
+
   claim day == Day { ..old day, booked: day.booked }
   claim every slot in 0..slots_per_day {
     rules.has_slot(day.booked, slot)

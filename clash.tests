@@ -108,6 +108,31 @@ test "an unknown neighbour on either side comes before a missing buffer on the o
   expect check(day, booking_in(1, 100, 10), campus()) == :invalid(:unknown_neighbour_building)
 }
 
+test "the reasons and conflicts come in order, as a request is mended one fault at a time" {
+  var day = day_with([booking_in(0, 100, 10), booking_in(3, 200, 1)], daily_cap: 11)
+  var booking = Booking { ..half_day_in(3, 109, 180), resource: 8 }
+  bad_table = TravelTable { ..campus(), building_count: 2 }
+
+  expect check(day, booking, bad_table) == :invalid(:wrong_resource)
+  booking.resource = day.resource
+  expect check(day, booking, bad_table) == :invalid(:bad_slot_range)
+  booking.length = 2
+  expect check(day, booking, bad_table) == :invalid(:bad_travel_table)
+  expect check(day, booking, campus()) == :invalid(:unknown_building)
+  booking.building = 1
+  expect check(day, booking, campus()) == conflict(:overlap, 109)
+  booking.start = 110
+  expect check(day, booking, campus()) == conflict(:too_short_for_half_day, 110)
+  booking.is_half_day = false
+  expect check(day, booking, campus()) == :invalid(:unknown_neighbour_building)
+  day.buildings[200] = 1
+  expect check(day, booking, campus()) == conflict(:missing_travel_buffer, 110)
+  booking.start = 113
+  expect check(day, booking, campus()) == conflict(:daily_cap_exceeded, 113)
+  day.daily_cap = 13
+  expect check(day, booking, campus()) == :no_conflict
+}
+
 // A generated Day or Booking would seldom be valid, so tests build them from these.
 data Stay { building: Building where it < 4, start: Slot, length: Int where 1 <= it <= 64 }
 
@@ -164,6 +189,7 @@ test "nothing is freed for another resource, or for slots that leave the day" {
   before = day_with([booking_in(0, 0, 288)])
   var day = copy before
   expect unbook(edit day, Booking { ..booking_in(0, 0, 1), resource: 8 }) == :wrong_resource
+  expect unbook(edit day, Booking { ..booking_in(0, 287, 2), resource: 8 }) == :wrong_resource
   expect unbook(edit day, booking_in(0, each(-1, 287), 2)) == :bad_slot_range
   expect day == before
 }

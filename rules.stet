@@ -72,8 +72,8 @@ pub spec fn exceeds_cap(day: Day, booking: Booking) -> Bool {
   booked_total(day) + booking.length > day.daily_cap
 }
 
-// The booking breaks the conflict's rule and no earlier one, and the conflict's slot is the first
-// of the booking's that breaks it.
+// The request makes sense, the booking breaks the conflict's rule and no earlier one, and the
+// conflict's slot is the first of the booking's that breaks it.
 pub spec fn is_first_conflict(
   day: Day,
   booking: Booking,
@@ -82,12 +82,14 @@ pub spec fn is_first_conflict(
 ) -> Bool {
   slot = conflict.slot
   is_first_slot = slot == booking.start
-  covers(booking, slot) and match conflict.kind {
+  knows_neighbours = not has_problem(day, booking, travel, :unknown_neighbour_building)
+  makes_sense(day, booking, travel) and covers(booking, slot) and match conflict.kind {
     :overlap => is_next(day.booked, slot, booking.start)
     :too_short_for_half_day =>
       not overlaps(day, booking) and is_too_short(booking) and is_first_slot
     :missing_travel_buffer => not overlaps(day, booking)
       and not is_too_short(booking)
+      and knows_neighbours
       and if is_too_soon(day, booking, travel, booking.start) {
         is_first_slot
       } else {
@@ -96,6 +98,7 @@ pub spec fn is_first_conflict(
       }
     :daily_cap_exceeded => not overlaps(day, booking)
       and not is_too_short(booking)
+      and knows_neighbours
       and not lacks_buffer(day, booking, travel)
       and booked_total(day) + (slot - booking.start) >= day.daily_cap
       and (is_first_slot or booked_total(day) + (slot - booking.start) == day.daily_cap)
@@ -104,7 +107,7 @@ pub spec fn is_first_conflict(
 
 pub spec fn is_inside_day(booking: Booking) -> Bool { 0 <= booking.start < end_of(booking) <= 288 }
 
-pub spec fn has_problem(day: Day, booking: Booking, travel: TravelTable, problem: Problem) -> Bool {
+spec fn has_problem(day: Day, booking: Booking, travel: TravelTable, problem: Problem) -> Bool {
   count = Int(travel.building_count)
   match problem {
     :wrong_resource => booking.resource != day.resource
@@ -116,6 +119,30 @@ pub spec fn has_problem(day: Day, booking: Booking, travel: TravelTable, problem
         and day.buildings[slot] >= count
     }
   }
+}
+
+// The request has none of the problems that are looked for before any conflict.
+spec fn makes_sense(day: Day, booking: Booking, travel: TravelTable) -> Bool {
+  every problem: Problem {
+    problem is :unknown_neighbour_building or not has_problem(day, booking, travel, problem)
+  }
+}
+
+// The request has the problem, and none that Problem lists before it. An unknown neighbour is found
+// when travel is checked, so the two conflicts that are looked for before that come first too.
+pub spec fn is_first_problem(
+  day: Day,
+  booking: Booking,
+  travel: TravelTable,
+  problem: Problem,
+) -> Bool {
+  has_problem(day, booking, travel, problem)
+    and (every other: Problem {
+      if has_problem(day, booking, travel, other) { Int(problem) <= Int(other) }
+    })
+    and if problem is :unknown_neighbour_building {
+      not overlaps(day, booking) and not is_too_short(booking)
+    }
 }
 
 pub spec fn is_acceptable(day: Day, booking: Booking, travel: TravelTable) -> Bool {

@@ -55,7 +55,8 @@ pub type ConflictKind =
 // The slot is where the conflict begins, and is always one of the proposed booking's.
 pub data Conflict { kind: ConflictKind, slot: Slot }
 
-// Why a request couldn't be checked.
+// Why a request couldn't be checked. If it has several problems, the first in this order is
+// reported. All but the last come before any conflict.
 pub type Problem =
   // The booking is for one resource, and the day is another's.
   | wrong_resource
@@ -65,7 +66,8 @@ pub type Problem =
   | bad_travel_table
   // The booking's building isn't in the table.
   | unknown_building
-  // A neighbouring booking's building isn't in the table.
+  // A neighbouring booking's building isn't in the table. This is found when travel is checked,
+  // which is after overlap and too_short_for_half_day.
   | unknown_neighbour_building
 
 pub type Answer = no_conflict | conflict(Conflict) | invalid(Problem)
