@@ -17,8 +17,7 @@ import ./schedule {
 // it as often as you like while a booking is dragged.
 export inline simd fn check(day: Day, booking: Booking, travel: TravelTable) -> Answer {
   claim (result is :no_conflict) == rules.is_acceptable(day, booking, travel)
-  claim if result is :conflict(conflict) { rules.is_first_conflict(day, booking, travel, conflict) }
-  claim if result is :invalid(problem) { rules.is_first_problem(day, booking, travel, problem) }
+  claim rules.is_right_answer(day, booking, travel, result)
   claim same as plain.check
   claim never allocates
   claim never frees

@@ -1,7 +1,7 @@
 // The terms that the claims use, taken from SPEC.md. None of this is built, and it calls none of
 // the code that it judges.
 
-import ./schedule { Bitmap, Booking, Building, Conflict, Day, Problem, TravelTable }
+import ./schedule { Answer, Bitmap, Booking, Building, Conflict, Day, Problem, TravelTable }
 
 pub spec fn has_slot(booked: Bitmap, slot: Int) -> Bool {
   0 <= slot < 288 and has_bit32(booked[slot / 32], slot % 32)
@@ -74,7 +74,7 @@ pub spec fn exceeds_cap(day: Day, booking: Booking) -> Bool {
 
 // The request makes sense, the booking breaks the conflict's rule and no earlier one, and the
 // conflict's slot is the first of the booking's that breaks it.
-pub spec fn is_first_conflict(
+spec fn is_first_conflict(
   day: Day,
   booking: Booking,
   travel: TravelTable,
@@ -130,7 +130,7 @@ spec fn makes_sense(day: Day, booking: Booking, travel: TravelTable) -> Bool {
 
 // The request has the problem, and none that Problem lists before it. An unknown neighbour is found
 // when travel is checked, so the two conflicts that are looked for before that come first too.
-pub spec fn is_first_problem(
+spec fn is_first_problem(
   day: Day,
   booking: Booking,
   travel: TravelTable,
@@ -151,6 +151,19 @@ pub spec fn is_acceptable(day: Day, booking: Booking, travel: TravelTable) -> Bo
     and not is_too_short(booking)
     and not lacks_buffer(day, booking, travel)
     and not exceeds_cap(day, booking)
+}
+
+pub spec fn is_right_answer(
+  day: Day,
+  booking: Booking,
+  travel: TravelTable,
+  answer: Answer,
+) -> Bool {
+  match answer {
+    :no_conflict => is_acceptable(day, booking, travel)
+    :conflict(conflict) => is_first_conflict(day, booking, travel, conflict)
+    :invalid(problem) => is_first_problem(day, booking, travel, problem)
+  }
 }
 
 // The resource can get from each booked slot to the next in time.
@@ -199,4 +212,17 @@ pub proof fn adding_keeps_travelable(
   require is_inside_day(booking), is_added(before, booking, after)
   require not lacks_buffer(before, booking, travel)
   claim if is_travelable(before, travel) { is_travelable(after, travel) }
+}
+
+// Every request has at most one right answer. So the rules leave the code no choice, and a slip
+// that both checks share can't be proved.
+pub proof fn only_one_answer(
+  day: Day,
+  booking: Booking,
+  travel: TravelTable,
+  one: Answer,
+  other: Answer,
+) {
+  require is_right_answer(day, booking, travel, one), is_right_answer(day, booking, travel, other)
+  claim one == other
 }
