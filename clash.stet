@@ -73,8 +73,9 @@ export fn book(edit day: Day, booking: Booking, travel: TravelTable) -> Answer {
   claim result == check(old day, booking, travel)
   claim if result is :no_conflict { rules.is_added(old day, booking, day) } else { day == old day }
 
-  // These two judge the day that's left, and not the test that the booking passed.
+  // These three judge the day that's left, and not the test that the booking passed.
   claim if result is :no_conflict { rules.booked_total(day) <= day.daily_cap }
+  claim if result is :no_conflict { rules.has_time_around(day, booking, travel) }
   claim if rules.is_travelable(old day, travel) { rules.is_travelable(day, travel) }
   claim never allocates
   claim never frees

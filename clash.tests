@@ -185,6 +185,15 @@ test "a booking can be moved onto its own slots once it's picked up" {
   expect day.booked == day_with([booking_in(0, 90, 10), booking_in(1, 105, 10)]).booked
 }
 
+// NOTES.md has an open question about this.
+test "freeing a stop on the way may leave too little time, and later bookings still get theirs" {
+  stop = booking_in(1, 113, 2)
+  var day = day_with([booking_in(0, 100, 10), stop, booking_in(2, 115, 6)])
+  expect unbook(edit day, stop) is none
+  expect book(edit day, booking_in(0, 132, 1), campus()) == conflict(:missing_travel_buffer, 132)
+  expect book(edit day, booking_in(0, 133, 1), campus()) == :no_conflict
+}
+
 test "nothing is freed for another resource, or for slots that leave the day" {
   before = day_with([booking_in(0, 0, 288)])
   var day = copy before

@@ -177,6 +177,30 @@ pub spec fn is_travelable(day: Day, travel: TravelTable) -> Bool {
   }
 }
 
+// The table has both slots' buildings, and the resource can leave one and reach the other in time.
+// It doesn't use is_rushed, so that a slip there can't hide from the claims that use this.
+spec fn arrives_in_time(day: Day, travel: TravelTable, first: Int, second: Int) -> Bool {
+  count = Int(travel.building_count)
+  day.buildings.get(first) is some(from)
+    and day.buildings.get(second) is some(to)
+    and from < count
+    and to < count
+    and (from == to
+      or (travel.slots.get(from * count + to) is some(time) and first + time < second))
+}
+
+// The day has this booking in it, with time for the journeys to it and from it.
+pub spec fn has_time_around(day: Day, booking: Booking, travel: TravelTable) -> Bool {
+  every slot in 0..288 {
+    (if is_previous(day.booked, slot, booking.start) {
+      arrives_in_time(day, travel, slot, booking.start)
+    })
+      and if is_next(day.booked, slot, end_of(booking)) {
+        arrives_in_time(day, travel, end_of(booking) - 1, slot)
+      }
+  }
+}
+
 // `after` is `before` with the booking added, in slots that were free.
 pub spec fn is_added(before: Day, booking: Booking, after: Day) -> Bool {
   after.resource == before.resource
