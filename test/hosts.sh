@@ -2,7 +2,15 @@
 # Builds the library for C, and runs the callers and the C tests. It runs in the project's folder.
 set -e
 
-stet build --lib c clash.stet -o dist/c
+# A release is what callers link. It also proves the guards that book keeps, which a build doesn't.
+stet release clash.stet --lib c --no-tests -o dist/c
+
+# The archive has no way to reach the heap. These two are for reporting a caller's misuse.
+imports=$(nm -u dist/c/libclash.a | awk '$1 == "U" && $2 !~ /^clash_/ { print $2 }' | sort -u | paste -sd ' ' -)
+if [ "$imports" != "abort writev" ]; then
+  echo "The library should import only abort and writev, but imports: $imports"
+  exit 1
+fi
 
 # Callers link the archive alone, as README.md says, so don't add clash_rt.c here.
 for program in calendar campus tests; do

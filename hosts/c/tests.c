@@ -6,8 +6,9 @@
 #include <string.h>
 #include <time.h>
 
-#if !defined clash_stet_finishes_check || !defined clash_stet_finishes_unbook
-#error "The header no longer says that check and unbook always return."
+#if !defined clash_stet_finishes_check || !defined clash_stet_finishes_book || \
+    !defined clash_stet_finishes_unbook
+#error "The header doesn't say that every call finishes. For book, only a release's header does."
 #endif
 
 static const uint16_t two_buildings[] = {0, 3, 5, 0};
