@@ -13,8 +13,8 @@ if [ "$imports" != "abort writev" ]; then
 fi
 
 # Callers link the archive alone, as README.md says, so don't add clash_rt.c here.
-for program in calendar campus tests; do
-  cc -O2 -Wall -Wextra -Werror -iquote dist/c "hosts/c/$program.c" dist/c/libclash.a -o "dist/$program"
+for program in calendar campus tests model; do
+  cc -O2 -Wall -Wextra -Werror -pthread -iquote dist/c "hosts/c/$program.c" dist/c/libclash.a -o "dist/$program"
 done
 
 for program in calendar campus; do
@@ -23,3 +23,4 @@ for program in calendar campus; do
 done
 
 dist/tests
+dist/model

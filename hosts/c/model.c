@@ -1,0 +1,224 @@
+// Compares the built library with a slot-by-slot model. The proofs are about the source, so this is
+// what checks the machine code, on requests that the campus load never makes.
+#include "clash.h"
+#include <assert.h>
+#include <pthread.h>
+#include <string.h>
+
+enum { slot_count = 288, building_count = 4, problem_count = 5, conflict_count = 4 };
+
+// The diagonal isn't zero, and the journeys take from no time up to the most that a table can say.
+static const uint16_t journeys[building_count * building_count] = {
+    99, 3,  70, 1,
+    5,  99, 0,  33,
+    12, 2,  99, UINT16_MAX,
+    64, 7,  31, 99,
+};
+static const clash_TravelTable campus = {building_count, {journeys, building_count * building_count}};
+static const clash_TravelTable bad_table = {building_count, {journeys, building_count}};
+
+// ---- The model ----
+
+static bool is_booked(const clash_Day *day, int slot) {
+  return day->booked.data[slot / 32] >> slot % 32 & 1;
+}
+
+static void set_booked(clash_Day *day, int slot, bool value) {
+  if (is_booked(day, slot) != value) day->booked.data[slot / 32] ^= UINT32_C(1) << slot % 32;
+}
+
+static clash_Answer invalid(clash_Problem problem) {
+  return (clash_Answer){.kind = clash_Answer_invalid, .invalid = problem};
+}
+
+static clash_Answer conflict(clash_ConflictKind kind, int slot) {
+  return (clash_Answer){.kind = clash_Answer_conflict, .conflict = {kind, slot}};
+}
+
+static bool is_rushed(const clash_TravelTable *travel, int from, int to, int gap) {
+  return from != to && gap < travel->slots.data[from * travel->building_count + to];
+}
+
+static clash_Answer model_check(const clash_Day *day, const clash_Booking *booking,
+                                const clash_TravelTable *travel) {
+  int start = booking->start, end = start + booking->length, here = booking->building;
+  int count = travel->building_count;
+  if (booking->resource != day->resource) return invalid(clash_Problem_wrong_resource);
+  if (start < 0 || end <= start || end > slot_count) return invalid(clash_Problem_bad_slot_range);
+  if (travel->slots.size != (size_t)count * count) return invalid(clash_Problem_bad_travel_table);
+  if (here >= count) return invalid(clash_Problem_unknown_building);
+
+  for (int slot = start; slot < end; slot++) {
+    if (is_booked(day, slot)) return conflict(clash_ConflictKind_overlap, slot);
+  }
+  if (booking->is_half_day && booking->length < 48) {
+    return conflict(clash_ConflictKind_too_short_for_half_day, start);
+  }
+
+  int previous = start - 1, next = end;
+  while (previous >= 0 && !is_booked(day, previous)) previous--;
+  while (next < slot_count && !is_booked(day, next)) next++;
+  int from = previous >= 0 ? day->buildings.data[previous] : here;
+  int to = next < slot_count ? day->buildings.data[next] : here;
+  if (from >= count || to >= count) return invalid(clash_Problem_unknown_neighbour_building);
+  for (int slot = start; slot < end; slot++) {
+    if (is_rushed(travel, from, here, slot - previous - 1) ||
+        is_rushed(travel, here, to, next - slot - 1)) {
+      return conflict(clash_ConflictKind_missing_travel_buffer, slot);
+    }
+  }
+
+  int total = 0;
+  for (int slot = 0; slot < slot_count; slot++) total += is_booked(day, slot);
+  for (int slot = start; slot < end; slot++) {
+    if (++total > day->daily_cap) return conflict(clash_ConflictKind_daily_cap_exceeded, slot);
+  }
+  return (clash_Answer){.kind = clash_Answer_no_conflict};
+}
+
+// ---- Comparing the library with it ----
+
+// How often each answer was given.
+typedef struct {
+  long accepted, conflicts[conflict_count], problems[problem_count];
+} Tally;
+
+static bool is_same_answer(clash_Answer a, clash_Answer b) {
+  if (a.kind != b.kind) return false;
+  if (a.kind == clash_Answer_invalid) return a.invalid == b.invalid;
+  if (a.kind == clash_Answer_no_conflict) return true;
+  return a.conflict.kind == b.conflict.kind && a.conflict.slot == b.conflict.slot;
+}
+
+static bool is_same_day(const clash_Day *a, const clash_Day *b) {
+  return a->resource == b->resource && a->daily_cap == b->daily_cap &&
+         !memcmp(&a->booked, &b->booked, sizeof a->booked) &&
+         !memcmp(&a->buildings, &b->buildings, sizeof a->buildings);
+}
+
+// Makes all three calls, on copies of the day where they'd change it.
+static void compare(const clash_Day *day, const clash_Booking *booking,
+                    const clash_TravelTable *travel, Tally *tally) {
+  int start = booking->start, end = start + booking->length;
+  clash_Answer answer = model_check(day, booking, travel);
+  assert(is_same_answer(clash_check(day, booking, travel), answer));
+  if (answer.kind == clash_Answer_no_conflict) tally->accepted++;
+  if (answer.kind == clash_Answer_conflict) tally->conflicts[answer.conflict.kind]++;
+  if (answer.kind == clash_Answer_invalid) tally->problems[answer.invalid]++;
+
+  clash_Day actual = *day, expected = *day;
+  for (int slot = start; answer.kind == clash_Answer_no_conflict && slot < end; slot++) {
+    set_booked(&expected, slot, true);
+    expected.buildings.data[slot] = booking->building;
+  }
+  assert(is_same_answer(clash_book(&actual, booking, travel), answer));
+  assert(is_same_day(&actual, &expected));
+
+  bool is_misplaced = is_same_answer(answer, invalid(clash_Problem_wrong_resource)) ||
+                      is_same_answer(answer, invalid(clash_Problem_bad_slot_range));
+  for (int slot = start; !is_misplaced && slot < end; slot++) set_booked(&expected, slot, false);
+  clash_ProblemOrNone problem = clash_unbook(&actual, booking);
+  assert(problem.is_some == is_misplaced && (!is_misplaced || problem.value == answer.invalid));
+  assert(is_same_day(&actual, &expected));
+}
+
+static int below(uint64_t *seed, int limit) {
+  *seed = *seed * 6364136223846793005u + 1442695040888963407u;
+  return (*seed >> 32) % limit;
+}
+
+// Now and then it's a building that the table doesn't have.
+static uint16_t any_building(uint64_t *seed) {
+  return below(seed, 16) == 0 ? building_count : below(seed, building_count);
+}
+
+// It's filled in by hand, so it may break the rules. Its free slots name a building that's unknown.
+static clash_Day any_day(uint64_t *seed) {
+  clash_Day day = {.resource = 7, .daily_cap = below(seed, 8) == 0 ? UINT16_MAX : below(seed, 300)};
+  memset(&day.buildings, 0xff, sizeof day.buildings);
+  for (int stays = below(seed, 7); stays > 0; stays--) {
+    int start = below(seed, slot_count), end = start + 1 + below(seed, 40);
+    uint16_t building = any_building(seed);
+    for (int slot = start; slot < end && slot < slot_count; slot++) {
+      set_booked(&day, slot, true);
+      day.buildings.data[slot] = building;
+    }
+  }
+  return day;
+}
+
+// Drags a booking from before the day to after it, and changes it at each step.
+static void drag_across(const clash_Day *day, uint64_t *seed, Tally *tally) {
+  for (int start = -1; start <= slot_count; start++) {
+    clash_Booking booking = {.resource = day->resource, .start = start};
+    if (below(seed, 16) == 0) booking.resource++;
+    booking.building = any_building(seed);
+    booking.length = below(seed, below(seed, 4) == 0 ? slot_count : 52);
+    booking.is_half_day = below(seed, 4) == 0;
+    compare(day, &booking, below(seed, 16) == 0 ? &bad_table : &campus, tally);
+  }
+}
+
+// ---- The tests ----
+
+static void test_generated_days(void) {
+  uint64_t seed = 1;
+  Tally tally = {0};
+  for (int i = 0; i < 4000; i++) {
+    clash_Day day = any_day(&seed);
+    drag_across(&day, &seed, &tally);
+  }
+
+  assert(tally.accepted > 1000);
+  for (int kind = 0; kind < conflict_count; kind++) assert(tally.conflicts[kind] > 1000);
+  for (int problem = 0; problem < problem_count; problem++) assert(tally.problems[problem] > 1000);
+}
+
+// Long ranges are compiled to vector code, some of which only runs for most of a day.
+static void test_every_range_of_an_empty_day_and_a_full_one(void) {
+  clash_Day empty = {.daily_cap = slot_count}, full = empty;
+  memset(&full.booked, 0xff, sizeof full.booked);
+  Tally tally = {0};
+  for (int start = 0; start < slot_count; start++) {
+    for (int length = 1; start + length <= slot_count; length++) {
+      clash_Booking booking = {.building = 3, .start = start, .length = length};
+      compare(&empty, &booking, &campus, &tally);
+      compare(&full, &booking, &campus, &tally);
+    }
+  }
+
+  assert(tally.accepted == slot_count * (slot_count + 1) / 2);
+}
+
+typedef struct {
+  pthread_t thread;
+  const clash_Day *day;
+  uint64_t seed;
+} Dragger;
+
+static void *keep_dragging(void *context) {
+  Dragger *dragger = context;
+  Tally tally = {0};
+  for (int i = 0; i < 500; i++) drag_across(dragger->day, &dragger->seed, &tally);
+  assert(tally.accepted > 0);
+  return NULL;
+}
+
+static void test_threads_share_a_day_and_a_table_without_a_lock(void) {
+  enum { thread_count = 4 };
+  clash_Day day = {.daily_cap = 40};
+  for (int slot = 120; slot < 132; slot++) set_booked(&day, slot, true);
+
+  Dragger draggers[thread_count];
+  for (int i = 0; i < thread_count; i++) {
+    draggers[i] = (Dragger){.day = &day, .seed = i};
+    assert(!pthread_create(&draggers[i].thread, NULL, keep_dragging, &draggers[i]));
+  }
+  for (int i = 0; i < thread_count; i++) assert(!pthread_join(draggers[i].thread, NULL));
+}
+
+int main(void) {
+  test_generated_days();
+  test_every_range_of_an_empty_day_and_a_full_one();
+  test_threads_share_a_day_and_a_table_without_a_lock();
+}
