@@ -12,15 +12,27 @@ if [ "$imports" != "abort writev" ]; then
   exit 1
 fi
 
-# Callers link the archive alone, as README.md says, so don't add clash_rt.c here.
-for program in calendar campus tests model; do
-  cc -O2 -Wall -Wextra -Werror -pthread -iquote dist/c "hosts/c/$program.c" dist/c/libclash.a -o "dist/$program"
-done
+# run_callers FOLDER [FILE.c] builds each caller in FOLDER, with FILE.c linked in, and runs it.
+run_callers() {
+  folder=$1
+  shift
+  echo "Running the callers in $folder"
+  mkdir -p "$folder"
 
-for program in calendar campus; do
-  "dist/$program" > "dist/$program.txt"
-  diff "hosts/c/$program.expected" "dist/$program.txt"
-done
+  # Callers link the archive alone, as README.md says, so don't add clash_rt.c here.
+  for program in calendar campus tests model; do
+    cc -O2 -Wall -Wextra -Werror -pthread -iquote dist/c "hosts/c/$program.c" "$@" dist/c/libclash.a \
+      -o "$folder/$program"
+  done
 
-dist/tests
-dist/model
+  for program in calendar campus; do
+    "$folder/$program" > "$folder/$program.txt"
+    diff "hosts/c/$program.expected" "$folder/$program.txt"
+  done
+
+  "$folder/tests"
+  "$folder/model"
+}
+
+run_callers dist/native
+if [ "$(uname -m)" = x86_64 ]; then run_callers dist/older hosts/c/older_processor.c; fi
