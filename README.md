@@ -8,6 +8,8 @@ A booking clash checker for a room and equipment scheduling program in C. It che
 
 That runs a small caller, which drags a workshop across a day and prints each answer. out/clash.h documents every type.
 
+On x86-64 the library holds two versions of each function, and picks one as it loads: one for processors with AVX2, and one for older ones, which still need POPCNT.
+
 ## Use it
 ```c
 #include "clash.h"
@@ -55,12 +57,30 @@ A day is 624 bytes, and a check uses about 50 bytes of stack.
 
 ## What's proved
 For every day, booking and travel table:
-- A booking is accepted exactly when the request is valid and it has none of the four conflicts. A conflict that's reported is the first, at the slot that the table gives, and a reason for `invalid` is a true one.
+- A booking is accepted exactly when the request is valid and it has none of the four conflicts. A conflict that's reported is the first, at the slot that the table gives.
+- A request that makes no sense is answered as `invalid` and not with a conflict, and is given the first reason that applies. The one exception is an unknown neighbour, which comes after an overlap or a short half day. NOTES.md has the order.
+- Those rules allow only one answer to each request, and `clash_check` and `clash_book` both give it.
 - The word-at-a-time check gives the same answer as the slot-by-slot one in plain.stet.
 - An accepted booking takes its own slots, which were free, and changes nothing else. A refused one changes nothing.
 - Once a booking is accepted, the day's booked slots don't exceed its cap.
+- An accepted booking has time for the journey from the booking before it, and to the one after it, even on a day that's short of time elsewhere.
 - If a day left time for every journey, it still does after `clash_book`. That isn't promised of `clash_unbook` (see NOTES.md).
-- `clash_unbook` frees exactly the booking's slots, or none if it's for another resource or isn't inside the day.
+- `clash_unbook` frees exactly the booking's slots, or none if it's for another resource or isn't inside the day, and then it gives the first of those two reasons.
 - No call allocates, frees, panics or loops forever.
 
-rules.stet defines the terms that those proofs use. The struct layout as C sees it, and the callers in hosts/c/, are only tested, and the speed is only measured. C has to pass valid pointers and the travel table's true size, and the table mustn't lie inside the day that's being booked.
+rules.stet defines the terms that those proofs use. They're about the Stet source, and stop where C begins. C has to pass valid pointers and the travel table's true size, and leave its arguments unchanged during a call.
+
+## What's checked at run time
+- The header aborts the program if the booking or the travel table lies inside the day that's being changed, or if the table's size is 2^48 or more. Nothing else about a pointer or a size can be checked.
+- `clash_book` tests again that an accepted booking is inside the day. That's proved never to fail.
+
+## What's only tested
+`stet test --scripts` builds a release, and runs the callers in hosts/c/ on it. They test:
+- The machine code. All three calls are compared with a slot-by-slot model in C, on a million generated requests and on every range of an empty day and a full one. The campus load is compared with a checksum.
+- The struct layout as C sees it, and the largest travel table, if the machine can map 8 GB.
+- That several threads can check one day at once.
+- That the header says all three calls finish, with no panic or heap use, and that the archive imports no allocator.
+
+On x86-64 the callers run twice: on the version that the machine picks, and with the version for older processors forced. test/versions.sh checks that this reaches both, and says that it was skipped on a machine without AVX2 or valgrind. Nothing is run on a real older processor, or for any architecture but the machine's own.
+
+The speed is only measured, and only for the AVX2 version.
