@@ -194,6 +194,52 @@ test "freeing a stop on the way may leave too little time, and later bookings st
   expect book(edit day, booking_in(0, 133, 1), campus()) == :no_conflict
 }
 
+// Shortens each journey to its quickest time, by way of any other buildings.
+fn take_shortcuts(edit times: [u16; 9]) {
+  for via in 0..3 {
+    for from in 0..3 {
+      for to in 0..3 {
+        detour = times[from * 3 + via] + times[via * 3 + to]
+        times[from * 3 + to] = min(times[from * 3 + to], detour)
+      }
+    }
+  }
+}
+
+data Stop { building: Building where it < 3, is_canceled: Bool }
+
+// The stops are as short and as close together as they can be, which leaves no time to spare.
+test "if the table has the quickest times, freeing stops leaves time for every journey" (
+  direct_times: [u8; 9],
+  stops: [Stop; 6],
+) {
+  var times = [u16(0); 9]
+  for at in 0..9 { times[at] = direct_times[at] % 48 }
+  take_shortcuts(edit times)
+  travel = TravelTable { building_count: 3, slots: times }
+
+  var day = day_with([]), bookings = List<Booking>(), start = 0, here = stops[0].building
+  for stop in stops {
+    if stop.building != here { start += times[here * 3 + stop.building] }
+    booking = booking_in(stop.building, start, 1)
+    expect book(edit day, booking, travel) == :no_conflict
+    bookings.push(booking)
+    start += 1
+    here = stop.building
+  }
+
+  for at, stop in stops {
+    if stop.is_canceled { expect unbook(edit day, bookings[at]) is none }
+  }
+
+  // Each booking that's left can be picked up, and put back where it was.
+  for at, stop in stops {
+    if stop.is_canceled { continue }
+    expect unbook(edit day, bookings[at]) is none
+    expect book(edit day, bookings[at], travel) == :no_conflict
+  }
+}
+
 test "nothing is freed for another resource, or for slots that leave the day" {
   before = day_with([booking_in(0, 0, 288)])
   var day = copy before
