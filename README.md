@@ -71,7 +71,7 @@ For every day, booking and travel table:
 rules.stet defines the terms that those proofs use. They're about the Stet source, and stop where C begins. C has to pass valid pointers and the travel table's true size, and leave its arguments unchanged during a call.
 
 ## What's checked at run time
-- The header aborts the program if the booking or the travel table lies inside the day that's being changed, or if the table's size is 2^48 or more.
+- The header aborts the program if the booking or the travel table overlaps the day that's being changed, or if the table's size is 2^48 or more. It goes by the size that C gives, which counts entries. So if you give it in bytes, `clash_check` answers `bad_travel_table`, but `clash_book` may abort.
 - `clash_book` tests again that an accepted booking is inside the day. That's proved never to fail.
 
 ## What's only tested

@@ -1,5 +1,5 @@
-// What the scheduling program passes in, and what it gets back. Any value of these types is safe to
-// pass, since one that makes no sense gets a Problem as its answer.
+// What the scheduling program passes in, and what it gets back. A request that makes no sense gets
+// a Problem as its answer, as long as C gives valid pointers and the travel table's true size.
 
 // A slot is five minutes, and slot 0 begins at midnight.
 export const slots_per_day = 288
@@ -42,7 +42,7 @@ pub data Booking {
 }
 
 // Going from building a to building b takes slots[a * building_count + b] slots. The entries from a
-// building to itself are ignored.
+// building to itself are ignored. The size of `slots` counts entries, and not bytes.
 pub data TravelTable { building_count: u16, slots: [u16] }
 
 // If a booking has several conflicts, the first in this order is reported.
