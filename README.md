@@ -41,6 +41,11 @@ int main(void) {
 
 A day is a plain struct that you own, and you may fill it in yourself. It holds the building of each booked slot, which is how the check knows where the neighbours are. The library keeps no state, so threads only need a lock around a day that one of them changes.
 
+Three things are left to the caller, and NOTES.md has an open question on each:
+- **Put each journey's quickest time in the table,** even if that's by way of another building. Otherwise moving or freeing a booking can leave its two neighbours too close together, and no answer says so.
+- **Unbook only a booking that's still in the day.** A day doesn't record who holds a slot, so a repeated cancellation frees the slots of whoever has booked them since.
+- **Check travel across midnight yourself.** Each call sees one day.
+
 The first conflict in this table is the one that's reported.
 
 | Conflict | When | Its slot is the booking's first that |
@@ -63,9 +68,9 @@ For every day, booking and travel table:
 - The word-at-a-time check gives the same answer as the slot-by-slot one in plain.stet.
 - An accepted booking takes its own slots, which were free, and changes nothing else. A refused one changes nothing.
 - Once a booking is accepted, the day's booked slots don't exceed its cap.
-- An accepted booking has time for the journey from the booking before it, and to the one after it, even on a day that's short of time elsewhere.
-- If a day left time for every journey, it still does after `clash_book`. That isn't promised of `clash_unbook` (see NOTES.md).
-- `clash_unbook` frees exactly the booking's slots, or none if it's for another resource or isn't inside the day, and then it gives the first of those two reasons.
+- An accepted booking has time for the journey from the booking before it that day, and to the one after it, even if the day is short of time elsewhere.
+- If a day left time for every journey, it still does after `clash_book`. For `clash_unbook`, that's only tested, and only holds if the table has the quickest times.
+- `clash_unbook` frees exactly the slots that it's given, whoever booked them. It frees none if the booking is for another resource or isn't inside the day, and then it gives the first of those two reasons.
 - No call allocates, frees, panics or loops forever.
 
 rules.stet defines the terms that those proofs use. They're about the Stet source, and stop where C begins. C has to pass valid pointers and the travel table's true size, and leave its arguments unchanged during a call.
