@@ -153,6 +153,16 @@ test "both checks agree wherever a booking is dragged" (
   }
 }
 
+test "an id never changes the answer" (stays: [(Stay, u32)]) {
+  var with_ids = day_with([]), without_ids = day_with([])
+  for (stay, id) in stays {
+    booking = Booking { ..stay.booking(), id }
+    answer = book(edit without_ids, stay.booking(), campus())
+    expect check(with_ids, booking, campus()) == answer
+    expect book(edit with_ids, booking, campus()) == answer
+  }
+}
+
 test "a booking takes exactly its own slots, and gives them back" (stay: Stay) {
   booking = Booking { ..stay.booking(), building: 1 }
   var day = day_with([])

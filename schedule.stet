@@ -18,6 +18,9 @@ pub type Bitmap = [u32; words_per_day]
 // A building's row and column in the TravelTable.
 pub type Building = u16
 
+// The scheduling program chooses these. They may repeat, and 0 is an id like any other.
+pub type BookingId = u32
+
 // One resource's day.
 pub data Day {
   resource: Int,
@@ -39,6 +42,7 @@ pub data Booking {
   start: Int,
   length: Int,
   is_half_day: Bool = false,
+  id: BookingId = 0,
 }
 
 // Going from building a to building b takes slots[a * building_count + b] slots. The entries from a
