@@ -118,6 +118,8 @@ spec fn has_problem(day: Day, booking: Booking, travel: TravelTable, problem: Pr
       (is_previous(day.booked, slot, booking.start) or is_next(day.booked, slot, end_of(booking)))
         and day.buildings[slot] >= count
     }
+    // Only a cancellation can have this one.
+    :not_booked => false
   }
 }
 

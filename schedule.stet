@@ -59,8 +59,8 @@ pub type ConflictKind =
 // The slot is where the conflict begins, and is always one of the proposed booking's.
 pub data Conflict { kind: ConflictKind, slot: Slot }
 
-// Why a request couldn't be checked. If it has several problems, the first in this order is
-// reported. All but the last come before any conflict.
+// Why a request couldn't be checked, or a booking couldn't be cancelled. If it has several
+// problems, the first in this order is reported. The first four come before any conflict.
 pub type Problem =
   // The booking is for one resource, and the day is another's.
   | wrong_resource
@@ -73,5 +73,7 @@ pub type Problem =
   // A neighbouring booking's building isn't in the table. This is found when travel is checked,
   // which is after overlap and too_short_for_half_day.
   | unknown_neighbour_building
+  // The day holds no booking with this id, start and length. Only `unbook` gives this reason.
+  | not_booked
 
 pub type Answer = no_conflict | conflict(Conflict) | invalid(Problem)

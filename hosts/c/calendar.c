@@ -27,6 +27,7 @@ static const char *const problem_names[] = {
     [clash_Problem_bad_travel_table] = "bad travel table",
     [clash_Problem_unknown_building] = "unknown building",
     [clash_Problem_unknown_neighbour_building] = "a neighbour's building is unknown",
+    [clash_Problem_not_booked] = "not booked",
 };
 
 static int slot_at(int hour, int minute) { return hour * slots_per_hour + minute / 5; }
