@@ -106,6 +106,12 @@ inline fn pair_at(booked: Bitmap, index: Int) -> u64 {
   u64(booked[index]) | (u64(booked[index + 1]) << slots_per_word)
 }
 
+pub fn is_set(bits: Bitmap, slot: Slot) -> Bool {
+  claim result == has_slot(bits, slot)
+
+  (bits[slot / slots_per_word] >> (slot % slots_per_word)) & 1 == 1
+}
+
 // Marks the slots from `start` up to `end` as booked or as free.
 pub fn set_range(edit booked: Bitmap, start: Int, end: Int, is_booked: Bool) {
   require 0 <= start < end <= slots_per_day
@@ -137,6 +143,18 @@ pub fn set_range(edit booked: Bitmap, start: Int, end: Int, is_booked: Bool) {
 
   mask &= u32.max_value() >> (slots_per_word - 1 - last % slots_per_word)
   booked[index] = with_bits(booked[index], mask, is_booked)
+}
+
+// Sets one slot, and clears the others from `start` up to `end`.
+pub fn set_only(edit bits: Bitmap, start: Int, end: Int, chosen: Int) {
+  require 0 <= start <= chosen < end <= slots_per_day
+  claim every slot in 0..slots_per_day {
+    has_slot(bits, slot)
+      == if start <= slot < end { slot == chosen } else { has_slot(old bits, slot) }
+  }
+
+  set_range(edit bits, start, end, false)
+  set_range(edit bits, chosen, chosen + 1, true)
 }
 
 // Returns the word with the mask's bits set or cleared.

@@ -72,6 +72,11 @@ export inline simd fn check(day: Day, booking: Booking, travel: TravelTable) -> 
 export fn book(edit day: Day, booking: Booking, travel: TravelTable) -> Answer {
   claim result == check(old day, booking, travel)
   claim if result is :no_conflict { rules.is_added(old day, booking, day) } else { day == old day }
+  claim every other: Booking {
+    rules.holds(day, other)
+      == (rules.holds(old day, other)
+        or (result is :no_conflict and rules.is_named_alike(other, booking)))
+  }
 
   // These three judge the day that's left, and not the test that the booking passed.
   claim if result is :no_conflict { rules.booked_total(day) <= day.daily_cap }
@@ -85,6 +90,10 @@ export fn book(edit day: Day, booking: Booking, travel: TravelTable) -> Answer {
     end = booking.start + booking.length
     bitmap.set_range(edit day.booked, booking.start, end, true)
     day.buildings[booking.start..end].fill(booking.building)
+    bitmap.set_only(edit day.first_slots, booking.start, end, booking.start)
+    bitmap.set_only(edit day.last_slots, booking.start, end, end - 1)
+    day.ids[booking.start] = booking.id
+    proof rules.differ_by_one_booking(old day, booking, day)
     proof rules.adding_raises_total(old day, booking, day)
     proof rules.adding_keeps_travelable(old day, booking, day, travel)
   }
@@ -92,28 +101,66 @@ export fn book(edit day: Day, booking: Booking, travel: TravelTable) -> Answer {
   answer
 }
 
-// Frees the booking's slots, whoever holds them. Call it on a copy of the day when a drag picks up
-// an existing booking, so that the booking doesn't clash with itself. A problem leaves the day as
-// it was.
+// Frees the whole of the day's booking that has this id, start and length, or else gives a problem
+// and leaves the day as it was. The request's building and half-day flag are ignored. Call it on a
+// copy of the day when a drag picks up an existing booking, so that it doesn't clash with itself.
 export fn unbook(edit day: Day, booking: Booking) -> Problem? {
-  claim (result is none) == (booking.resource == day.resource and rules.is_inside_day(booking))
+  claim (result is none) == (booking.resource == day.resource and rules.holds(old day, booking))
   claim if result is some(problem) {
-    problem == if booking.resource != day.resource { :wrong_resource } else { :bad_slot_range }
+    day == old day
+      and problem
+        == if booking.resource != day.resource {
+          :wrong_resource
+        } else if not rules.is_inside_day(booking) {
+          :bad_slot_range
+        } else {
+          :not_booked
+        }
   }
 
-  claim day == Day { ..old day, booked: day.booked }
+  claim day == Day {
+    ..old day,
+    booked: day.booked,
+    first_slots: day.first_slots,
+    last_slots: day.last_slots,
+  }
+
   claim every slot in 0..slots_per_day {
     rules.has_slot(day.booked, slot)
       == (rules.has_slot(old day.booked, slot)
         and not (result is none and rules.covers(booking, slot)))
   }
 
+  claim every other: Booking {
+    rules.holds(day, other)
+      == (rules.holds(old day, other)
+        and not (result is none and rules.is_named_alike(other, booking)))
+  }
+
   claim never allocates
   claim never frees
 
   if placement_problem(day, booking) is some(problem) { return problem }
-  bitmap.set_range(edit day.booked, booking.start, booking.start + booking.length, false)
+  if not is_held(day, booking) { return :not_booked }
+  end = booking.start + booking.length
+  bitmap.set_range(edit day.booked, booking.start, end, false)
+  bitmap.set_range(edit day.first_slots, booking.start, end, false)
+  bitmap.set_range(edit day.last_slots, booking.start, end, false)
+  proof rules.differ_by_one_booking(day, booking, old day)
   none
+}
+
+fn is_held(day: Day, booking: Booking) -> Bool {
+  require placement_problem(day, booking) is none
+
+  (first, last) = (booking.start, booking.start + booking.length - 1)
+  for slot in first..last + 1 {
+    if not bitmap.is_set(day.booked, slot) { return false }
+    if bitmap.is_set(day.first_slots, slot) != (slot == first) { return false }
+    if bitmap.is_set(day.last_slots, slot) != (slot == last) { return false }
+  }
+
+  day.ids[first] == booking.id
 }
 
 // `simd` keeps this from being inlined into `book`. If it were, the build would keep no guards at

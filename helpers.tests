@@ -19,7 +19,8 @@ pub fn half_day_in(building: Building, start: Int, length: Int) -> Booking {
   Booking { ..booking_in(building, start, length), is_half_day: true }
 }
 
-// Returns a day that has these bookings, whether or not they keep the rules.
+// Returns a day that's filled in by hand with these bookings' slots and buildings, whether or not
+// they keep the rules. They can't be cancelled.
 pub fn day_with(bookings: [Booking], daily_cap: u16 = 288) -> Day {
   var day = Day { resource: projector, daily_cap }
   for booking in bookings {

@@ -3,7 +3,7 @@
 must be proved
 
 import ./clash { book, unbook }
-import ./rules { covers, has_slot }
+import ./rules { covers, has_slot, holds, is_named_alike }
 import ./schedule { Bitmap, Booking, Building, Day, TravelTable, slots_per_day }
 
 pub type Request = book(Booking) | cancel(Booking)
@@ -16,11 +16,18 @@ pub fn a_booking_stays_until_cancelled(
   others: [Request],
   travel: TravelTable,
 ) -> ProofOnly<Bool> {
-  require not others.any(request => request is :cancel(other) and is_named_alike(other, booking))
+  proved require every request in others {
+    if request is :cancel(other) { not is_named_alike(other, booking) }
+  }
+
   claim result
 
   if book(edit day, booking, travel) is not :no_conflict { return proof_only(true) }
-  for request in others { carry_out(edit day, request, travel) }
+  for request in others {
+    invariant day.resource == booking.resource and holds(day, booking)
+
+    carry_out(edit day, request, travel)
+  }
 
   spec keeps_its_slots = every slot in 0..slots_per_day {
     if covers(booking, slot) { has_slot(day.booked, slot) }
@@ -45,12 +52,18 @@ pub fn slots_filled_by_hand_stay_booked(
   }
 
   var day = Day { resource, daily_cap, booked, buildings }
-  for request in requests { carry_out(edit day, request, travel) }
-  day
-}
+  for request in requests {
+    invariant every slot in 0..slots_per_day {
+      if has_slot(booked, slot) {
+        has_slot(day.booked, slot)
+          and every other: Booking { not (holds(day, other) and covers(other, slot)) }
+      }
+    }
 
-fn is_named_alike(a: Booking, b: Booking) -> Bool {
-  a.id == b.id and a.start == b.start and a.length == b.length
+    carry_out(edit day, request, travel)
+  }
+
+  day
 }
 
 fn carry_out(edit day: Day, request: Request, travel: TravelTable) {

@@ -219,6 +219,58 @@ pub spec fn is_added(before: Day, booking: Booking, after: Day) -> Bool {
     }
 }
 
+// The day has a booking with this id, start and length, and all of its slots are booked.
+pub spec fn holds(day: Day, booking: Booking) -> Bool {
+  is_inside_day(booking)
+    and day.ids[booking.start] == booking.id
+    and every slot in booking.start..end_of(booking) {
+      has_slot(day.booked, slot)
+        and has_slot(day.first_slots, slot) == (slot == booking.start)
+        and has_slot(day.last_slots, slot) == (slot == end_of(booking) - 1)
+    }
+}
+
+// A cancellation can't tell these two apart.
+pub spec fn is_named_alike(one: Booking, other: Booking) -> Bool {
+  one.id == other.id and one.start == other.start and one.length == other.length
+}
+
+// Outside the booking's slots, the two days have the same bookings in the same places.
+spec fn is_same_elsewhere(before: Day, booking: Booking, after: Day) -> Bool {
+  every slot in 0..288 {
+    if not covers(booking, slot) {
+      has_slot(after.booked, slot) == has_slot(before.booked, slot)
+        and has_slot(after.first_slots, slot) == has_slot(before.first_slots, slot)
+        and has_slot(after.last_slots, slot) == has_slot(before.last_slots, slot)
+        and after.ids[slot] == before.ids[slot]
+    }
+  }
+}
+
+// One day holds the booking, and the other has its slots free. That's the only booking they differ
+// in.
+pub proof fn differ_by_one_booking(without: Day, booking: Booking, holder: Day) {
+  require holds(holder, booking), is_free(without.booked, booking.start, end_of(booking))
+  require is_same_elsewhere(without, booking, holder)
+  claim every other: Booking {
+    holds(holder, other) == (holds(without, other) or is_named_alike(other, booking))
+  } by {
+    shared_slot = max(other.start, booking.start)
+    if covers(other, shared_slot) and covers(booking, shared_slot) {
+      prove not has_slot(without.booked, shared_slot)
+      if holds(holder, other) { no_slot_is_held_twice(holder, other, booking, shared_slot) }
+    }
+  }
+}
+
+pub proof fn no_slot_is_held_twice(day: Day, one: Booking, other: Booking, slot: Int) {
+  require holds(day, one), holds(day, other), covers(one, slot), covers(other, slot)
+  claim is_named_alike(one, other)
+
+  prove has_slot(day.first_slots, max(one.start, other.start))
+  prove has_slot(day.last_slots, min(end_of(one), end_of(other)) - 1)
+}
+
 pub proof fn adding_raises_total(before: Day, booking: Booking, after: Day) {
   require is_inside_day(booking), is_added(before, booking, after)
   claim booked_total(after) == booked_total(before) + booking.length

@@ -33,6 +33,14 @@ pub data Day {
 
   // Where the resource is during each booked slot. A free slot's entry is ignored.
   buildings: [Building; slots_per_day] = [0; slots_per_day],
+
+  // The first slot and the last of each booking that `book` accepted. Leave these clear in a day
+  // that you fill in by hand, whose slots then belong to no booking.
+  first_slots: Bitmap = [0; words_per_day],
+  last_slots: Bitmap = [0; words_per_day],
+
+  // Each booking's id, at its first slot. The other entries are ignored.
+  ids: [BookingId; slots_per_day] = [0; slots_per_day],
 }
 
 // A proposed booking, of `length` slots from `start` on.

@@ -13,7 +13,7 @@
 enum { resource_count = 2000, building_count = 40, most_bookings = 12, checks_per_drag = 200 };
 enum { opening_slot = 8 * 12, closing_slot = 18 * 12 };
 
-// What the calendar remembers of a booking, since a day doesn't record who holds a slot.
+// What the calendar remembers of a booking, to pick it up or cancel it. Every id is left at 0.
 typedef struct {
   uint16_t building, start, length;
   bool is_half_day;

@@ -93,10 +93,14 @@ static bool is_same_answer(clash_Answer a, clash_Answer b) {
 static bool is_same_day(const clash_Day *a, const clash_Day *b) {
   return a->resource == b->resource && a->daily_cap == b->daily_cap &&
          !memcmp(&a->booked, &b->booked, sizeof a->booked) &&
-         !memcmp(&a->buildings, &b->buildings, sizeof a->buildings);
+         !memcmp(&a->buildings, &b->buildings, sizeof a->buildings) &&
+         !memcmp(&a->first_slots, &b->first_slots, sizeof a->first_slots) &&
+         !memcmp(&a->last_slots, &b->last_slots, sizeof a->last_slots) &&
+         !memcmp(&a->ids, &b->ids, sizeof a->ids);
 }
 
-// Makes all three calls, on copies of the day where they'd change it.
+// Makes all three calls, on copies of the day where they'd change it. The day was filled in by hand,
+// so the booking can only be cancelled if it was just accepted.
 static void compare(const clash_Day *day, const clash_Booking *booking,
                     const clash_TravelTable *travel, Tally *tally) {
   int start = booking->start, end = start + booking->length;
@@ -106,19 +110,30 @@ static void compare(const clash_Day *day, const clash_Booking *booking,
   if (answer.kind == clash_Answer_conflict) tally->conflicts[answer.conflict.kind]++;
   if (answer.kind == clash_Answer_invalid) tally->problems[answer.invalid]++;
 
+  bool is_accepted = answer.kind == clash_Answer_no_conflict;
   clash_Day actual = *day, expected = *day;
-  for (int slot = start; answer.kind == clash_Answer_no_conflict && slot < end; slot++) {
-    set_booked(&expected, slot, true);
-    expected.buildings.data[slot] = booking->building;
+  if (is_accepted) {
+    for (int slot = start; slot < end; slot++) {
+      set_booked(&expected, slot, true);
+      expected.buildings.data[slot] = booking->building;
+    }
+    expected.first_slots.data[start / 32] |= UINT32_C(1) << start % 32;
+    expected.last_slots.data[(end - 1) / 32] |= UINT32_C(1) << (end - 1) % 32;
+    expected.ids.data[start] = booking->id;
   }
   assert(is_same_answer(clash_book(&actual, booking, travel), answer));
   assert(is_same_day(&actual, &expected));
 
+  if (is_accepted) {
+    expected.booked = day->booked;
+    expected.first_slots = day->first_slots;
+    expected.last_slots = day->last_slots;
+  }
   bool is_misplaced = is_same_answer(answer, invalid(clash_Problem_wrong_resource)) ||
                       is_same_answer(answer, invalid(clash_Problem_bad_slot_range));
-  for (int slot = start; !is_misplaced && slot < end; slot++) set_booked(&expected, slot, false);
+  clash_Problem reason = is_misplaced ? answer.invalid : clash_Problem_not_booked;
   clash_ProblemOrNone problem = clash_unbook(&actual, booking);
-  assert(problem.is_some == is_misplaced && (!is_misplaced || problem.value == answer.invalid));
+  assert(problem.is_some == !is_accepted && (is_accepted || problem.value == reason));
   assert(is_same_day(&actual, &expected));
 }
 
@@ -181,7 +196,7 @@ static void test_every_range_of_an_empty_day_and_a_full_one(void) {
   Tally tally = {0};
   for (int start = 0; start < slot_count; start++) {
     for (int length = 1; start + length <= slot_count; length++) {
-      clash_Booking booking = {.building = 3, .start = start, .length = length};
+      clash_Booking booking = {.building = 3, .start = start, .length = length, .id = UINT32_MAX};
       compare(&empty, &booking, &campus, &tally);
       compare(&full, &booking, &campus, &tally);
     }

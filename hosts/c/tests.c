@@ -39,8 +39,10 @@ static void test_c_and_the_library_agree_on_the_bitmap(void) {
 
     clash_Booking all_day = {.length = clash_slots_per_day};
     assert(is_conflict(clash_check(&by_hand, &all_day, &campus), clash_ConflictKind_overlap, slot));
-    assert(!clash_unbook(&by_hand, &booking).is_some);
-    assert(clash_check(&by_hand, &all_day, &campus).kind == clash_Answer_no_conflict);
+    clash_ProblemOrNone problem = clash_unbook(&by_hand, &booking);
+    assert(problem.is_some && problem.value == clash_Problem_not_booked);
+    assert(!clash_unbook(&by_library, &booking).is_some);
+    assert(clash_check(&by_library, &all_day, &campus).kind == clash_Answer_no_conflict);
   }
 }
 
