@@ -40,6 +40,89 @@ test "a half day is cancelled whole or not at all, whatever building and flag th
   expect day.booked == day_with([]).booked
 }
 
+test "two bookings that touch stay two, even with the same id and building" {
+  var day = day_with([])
+  expect book(edit day, booking_in(0, 60, 6), two_buildings()) == :no_conflict
+  expect book(edit day, booking_in(0, 66, 6), two_buildings()) == :no_conflict
+  expect unbook(edit day, numbered(0, 60, 12)) == :not_booked
+  expect unbook(edit day, numbered(0, 66, 6)) is none
+  expect check(day, booking_in(0, 60, 12), two_buildings()) == conflict(:overlap, 60)
+  expect check(day, booking_in(0, 66, 6), two_buildings()) == :no_conflict
+}
+
+test "a booking that has moved isn't cancelled from its old place" {
+  var day = day_with([])
+  expect book(edit day, numbered(9, 108, 12), two_buildings()) == :no_conflict
+  expect unbook(edit day, numbered(9, 108, 12)) is none
+  expect book(edit day, numbered(9, 114, 12), two_buildings()) == :no_conflict
+  expect unbook(edit day, numbered(9, 108, 12)) == :not_booked
+  expect day.booked == day_with([booking_in(0, 114, 12)]).booked
+}
+
+test "the wrong resource and a bad slot range come before not_booked" {
+  var day = day_with([])
+  expect unbook(edit day, numbered(0, 0, 1)) == :not_booked
+  expect unbook(edit day, numbered(0, 280, 9)) == :bad_slot_range
+  expect unbook(edit day, Booking { ..numbered(0, 280, 9), resource: 8 }) == :wrong_resource
+}
+
+test "a day remembers 288 bookings, and all 32 bits of their ids" (order: [u16; 288]) {
+  var day = day_with([])
+  bookings = List.filled_by(288, slot => numbered(u32(4_294_967_295 - slot), slot, 1))
+  for booking in bookings {
+    expect book(edit day, booking, two_buildings()) == :no_conflict
+  }
+
+  expect unbook(edit day, numbered(65_535, 0, 1)) == :not_booked
+
+  for booking in bookings.sorted_by(booking => order[booking.start]) {
+    expect unbook(edit day, booking) is none
+  }
+
+  expect day.booked == day_with([]).booked
+}
+
+test "slots that are filled in by hand count in a check, and can't be cancelled" {
+  var day = day_with([booking_in(1, 10, 10)])
+  expect unbook(edit day, numbered(0, 10, 10)) == :not_booked
+  expect check(day, booking_in(0, 22, 2), two_buildings()) == conflict(:missing_travel_buffer, 22)
+  expect book(edit day, numbered(4, 24, 2), two_buildings()) == :no_conflict
+  expect unbook(edit day, numbered(4, 24, 2)) is none
+  expect day.booked == day_with([booking_in(1, 10, 10)]).booked
+}
+
+test "a cancellation isn't refused for travel or for the cap" {
+  slots: [u16; 9] = [0, 1, 12, 1, 0, 1, 12, 1, 0]
+  travel = TravelTable { building_count: 3, slots }
+  (first, stop, last) = (numbered(1, 100, 10), numbered(2, 111, 2, 1), numbered(3, 114, 10, 2))
+  var day = day_with([])
+  for booking in [first, stop, last] { expect book(edit day, booking, travel) == :no_conflict }
+
+  day.daily_cap = 5
+  expect unbook(edit day, numbered(2, 111, 2)) is none
+  expect day.booked == day_with([first, last]).booked
+}
+
+test "slots that are filled in by hand don't bring a cancelled booking back" {
+  var day = day_with([])
+  expect book(edit day, numbered(1, 108, 12), two_buildings()) == :no_conflict
+  expect unbook(edit day, numbered(1, 108, 12)) is none
+  day.booked = day_with([booking_in(0, 108, 12)]).booked
+  expect unbook(edit day, numbered(1, 108, 12)) == :not_booked
+}
+
+test "a booking that was freed by hand has no hold on the next one in its slots" {
+  var day = day_with([])
+  expect book(edit day, numbered(1, 108, 12), two_buildings()) == :no_conflict
+  day.booked = day_with([]).booked
+  expect unbook(edit day, numbered(1, 108, 12)) == :not_booked
+
+  (start, length) = each((108, 6), (110, 4), (114, 6), (100, 30))
+  expect book(edit day, numbered(1, start, length), two_buildings()) == :no_conflict
+  expect unbook(edit day, numbered(1, 108, 12)) == :not_booked
+  expect unbook(edit day, numbered(1, start, length)) is none
+}
+
 // There are few ids and places, so bookings often touch, overlap or repeat. The slots lie on both
 // sides of the edge of a word.
 data Place { id: BookingId where it < 2, offset: u8 where it < 6, length: u8 where 1 <= it <= 3 }
