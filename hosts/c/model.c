@@ -189,6 +189,60 @@ static void test_generated_days(void) {
   for (int problem = 0; problem < problem_count; problem++) assert(tally.problems[problem] > 1000);
 }
 
+// The model is a plain list of bookings. There are few ids and the bookings are mostly short, so
+// they often touch, and a cancellation often nearly names one.
+static void test_a_day_agrees_with_a_list_of_its_bookings(void) {
+  const uint32_t ids[] = {0, UINT16_MAX, UINT32_MAX};
+  uint64_t seed = 1;
+  clash_Day day = {.daily_cap = slot_count};
+  clash_Booking held[slot_count], latest_cancelled = {.length = 1};
+  int count = 0, cancelled = 0, refused = 0;
+  for (int step = 0; step < 200000; step++) {
+    clash_Booking booking = {.start = below(&seed, slot_count)};
+    booking.length = 1 + below(&seed, below(&seed, 8) == 0 ? slot_count : 6);
+    booking.id = ids[below(&seed, 3)];
+    if (count == 0 || below(&seed, 3) > 0) {
+      if (clash_book(&day, &booking, &campus).kind == clash_Answer_no_conflict) held[count++] = booking;
+      continue;
+    }
+
+    clash_Booking request = held[below(&seed, count)];
+    switch (below(&seed, 6)) {
+      case 0: request = latest_cancelled; break;
+      case 1: request.id = booking.id; break;
+      case 2: request.length = booking.length; break;
+      case 3: request.start++, request.length--; break;
+    }
+
+    int at = 0;
+    while (at < count && (held[at].id != request.id || held[at].start != request.start ||
+                          held[at].length != request.length)) {
+      at++;
+    }
+
+    clash_Day before = day, expected = {0};
+    clash_ProblemOrNone problem = clash_unbook(&day, &request);
+    if (at < count) {
+      assert(!problem.is_some);
+      latest_cancelled = request;
+      held[at] = held[--count];
+      cancelled++;
+    } else {
+      bool is_inside = request.length > 0 && request.start + request.length <= slot_count;
+      assert(problem.is_some && is_same_day(&day, &before));
+      assert(problem.value == (is_inside ? clash_Problem_not_booked : clash_Problem_bad_slot_range));
+      refused += is_inside;
+    }
+
+    for (at = 0; at < count; at++) {
+      for (int i = 0; i < held[at].length; i++) set_booked(&expected, held[at].start + i, true);
+    }
+    assert(!memcmp(&day.booked, &expected.booked, sizeof day.booked));
+  }
+
+  assert(cancelled > 10000 && refused > 10000);
+}
+
 // Long ranges are compiled to vector code, some of which only runs for most of a day.
 static void test_every_range_of_an_empty_day_and_a_full_one(void) {
   clash_Day empty = {.daily_cap = slot_count}, full = empty;
@@ -234,6 +288,7 @@ static void test_threads_share_a_day_and_a_table_without_a_lock(void) {
 
 int main(void) {
   test_generated_days();
+  test_a_day_agrees_with_a_list_of_its_bookings();
   test_every_range_of_an_empty_day_and_a_full_one();
   test_threads_share_a_day_and_a_table_without_a_lock();
 }

@@ -11,6 +11,11 @@
 #error "The header doesn't say that every call finishes. For book, only a release's header does."
 #endif
 
+_Static_assert(clash_Problem_wrong_resource == 0 && clash_Problem_bad_slot_range == 1 &&
+                   clash_Problem_bad_travel_table == 2 && clash_Problem_unknown_building == 3 &&
+                   clash_Problem_unknown_neighbour_building == 4 && clash_Problem_not_booked == 5,
+               "Callers rely on the reasons' numbers.");
+
 static const uint16_t two_buildings[] = {0, 3, 5, 0};
 static const clash_TravelTable campus = {.building_count = 2, .slots = {two_buildings, 4}};
 
@@ -44,6 +49,23 @@ static void test_c_and_the_library_agree_on_the_bitmap(void) {
     assert(!clash_unbook(&by_library, &booking).is_some);
     assert(clash_check(&by_library, &all_day, &campus).kind == clash_Answer_no_conflict);
   }
+}
+
+static void test_a_day_holds_a_booking_in_every_slot(void) {
+  clash_Day day = {.daily_cap = 288}, empty = day;
+  for (int slot = 0; slot < clash_slots_per_day; slot++) {
+    clash_Booking booking = {.start = slot, .length = 1, .id = UINT32_MAX - slot};
+    assert(clash_book(&day, &booking, &campus).kind == clash_Answer_no_conflict);
+  }
+
+  clash_Day copy = day;
+  for (int i = 0; i < clash_slots_per_day; i++) {
+    int slot = i * 7 % clash_slots_per_day;
+    clash_Booking booking = {.start = slot, .length = 1, .id = UINT32_MAX - slot};
+    assert(!clash_unbook(&copy, &booking).is_some);
+    assert(clash_unbook(&copy, &booking).is_some);
+  }
+  assert(!memcmp(&copy.booked, &empty.booked, sizeof copy.booked));
 }
 
 static void test_nonsense_is_answered(void) {
@@ -109,6 +131,7 @@ static void test_every_drag_across_a_day(void) {
 
 int main(void) {
   test_c_and_the_library_agree_on_the_bitmap();
+  test_a_day_holds_a_booking_in_every_slot();
   test_nonsense_is_answered();
   test_the_largest_travel_table();
   test_every_drag_across_a_day();
