@@ -21,7 +21,7 @@ int main(void) {
   clash_TravelTable travel = {.building_count = 2, .slots = {times, 4}};
   clash_Day day = {.resource = 7, .daily_cap = 96};
 
-  clash_Booking lecture = {.resource = 7, .building = 0, .start = 108, .length = 12};
+  clash_Booking lecture = {.resource = 7, .building = 0, .start = 108, .length = 12, .id = 1};
   if (clash_book(&day, &lecture, &travel).kind != clash_Answer_no_conflict) return 1;
 
   clash_Booking dragged = {.resource = 7, .building = 1, .start = 121, .length = 6};
@@ -37,13 +37,12 @@ int main(void) {
 |-|-|
 | `clash_check` | Answers `no_conflict`, a `conflict`, or `invalid` with the reason, such as a booking that runs off the day |
 | `clash_book` | Gives the same answer, and adds the booking to the day if it's `no_conflict` |
-| `clash_unbook` | Frees a booking's slots. To drag an existing booking, unbook it from a copy of the day, and check against the copy |
+| `clash_unbook` | Frees the whole booking that has the same id, start and length, or else changes nothing and says why. To drag an existing booking, unbook it from a copy of the day, and check against the copy |
 
 A day is a plain struct that you own, and you may fill it in yourself. It holds the building of each booked slot, which is how the check knows where the neighbours are. The library keeps no state, so threads only need a lock around a day that one of them changes.
 
-Three things are left to the caller, and NOTES.md has an open question on each:
+Two things are left to the caller:
 - **Put each journey's quickest time in the table,** even if that's by way of another building. Otherwise moving or freeing a booking can leave its two neighbours too close together, and no answer says so.
-- **Unbook only a booking that's still in the day.** A day doesn't record who holds a slot, so a repeated cancellation frees the slots of whoever has booked them since.
 - **Check travel across midnight yourself.** Each call sees one day.
 
 The first conflict in this table is the one that's reported.
@@ -55,10 +54,40 @@ The first conflict in this table is the one that's reported.
 | `missing_travel_buffer` | The gap to a neighbour in another building is shorter than the travel time | is needed for the journey |
 | `daily_cap_exceeded` | The day would have more than `daily_cap` slots booked | doesn't fit under the cap |
 
+## Cancelling
+You choose each booking's `id`, from 0 to 4,294,967,295. If you set none it's 0, which is an id like any other. Ids may repeat, and never change the answer to `clash_check` or `clash_book`.
+
+`clash_unbook` answers `not_booked` unless the day holds a booking with the request's id, start and length. That covers a repeated cancellation, free slots, part of a booking, and two bookings at once. `wrong_resource` and `bad_slot_range` come first. The request's building and half-day flag are ignored, and a cancellation is never refused for travel or for the cap.
+
+**Two bookings with the same id, start and length can't be told apart.** If one is cancelled and the other takes its place, a repeat of that cancellation frees the second. So give different bookings different ids.
+
+### Loading saved bookings
+Slots that you fill in by hand belong to no booking, so no cancellation frees them. Start such a day from all zeros, and set only `resource`, `daily_cap`, `booked` and `buildings`.
+
+To load bookings so that they can be cancelled, book each one, with its id, into a day that doesn't have their slots marked. Lift the cap while you do, use a table of zeros, and clear the half-day flag. They then load in any order, even if the day is now over its cap or short of travel time. Here `building_count` is a constant of yours, which has to cover every saved booking's building.
+```c
+static bool load(clash_Day *day, const clash_Booking *saved, size_t count) {
+  static const uint16_t zeros[building_count * building_count] = {0};
+  const clash_TravelTable no_travel = {building_count, {zeros, building_count * building_count}};
+
+  uint16_t cap = day->daily_cap;
+  day->daily_cap = clash_slots_per_day;
+  bool took_all = true;
+  for (size_t i = 0; i < count; i++) {
+    clash_Booking booking = saved[i];
+    booking.is_half_day = false;
+    if (clash_book(day, &booking, &no_travel).kind != clash_Answer_no_conflict) took_all = false;
+  }
+  day->daily_cap = cap;
+  return took_all;
+}
+```
+That still refuses a booking that's invalid, or that overlaps one already loaded.
+
 ## Speed
 hosts/c/campus.c is the load that it's tuned on: 2 million drags over the days of 2,000 resources, which make 400 million checks. Build it as you would the small caller. On a shared 2.1 GHz Xeon it takes about 5.5 s, of which about 2 s is the calendar's own work. Checks at scattered positions take two to three times as long as those that follow a pointer.
 
-A day is 624 bytes, and a check uses about 50 bytes of stack.
+A day is 1,848 bytes, of which a check only reads among the first 624. A check uses about 50 bytes of stack.
 
 ## What's proved
 For every day, booking and travel table:
@@ -70,10 +99,13 @@ For every day, booking and travel table:
 - Once a booking is accepted, the day's booked slots don't exceed its cap.
 - An accepted booking has time for the journey from the booking before it that day, and to the one after it, even if the day is short of time elsewhere.
 - If a day left time for every journey, it still does after `clash_book`. For `clash_unbook`, that's only tested, and only holds if the table has the quickest times.
-- `clash_unbook` frees exactly the slots that it's given, whoever booked them. It frees none if the booking is for another resource or isn't inside the day, and then it gives the first of those two reasons.
+- An accepted booking keeps all of its slots through any other bookings and cancellations. Its own cancellation then succeeds, and an immediate repeat gives `not_booked`.
+- A day holds the bookings that it accepted and that haven't been cancelled, and no call adds or drops any other. No two of them share a slot.
+- `clash_unbook` succeeds exactly when the request is for the day's resource and the day holds a booking with that id, start and length. It then frees that booking's slots and no others. Otherwise it changes nothing, and gives the first reason that applies.
+- If a day is filled in with only its slots and buildings, no calls ever free those slots.
 - No call allocates, frees, panics or loops forever.
 
-rules.stet defines the terms that those proofs use. They're about the Stet source, and stop where C begins. C has to pass valid pointers and the travel table's true size, and leave its arguments unchanged during a call.
+rules.stet defines the terms that those proofs use, and proved.stet has the ones about a series of calls. They're about the Stet source, and stop where C begins. C has to pass valid pointers and the travel table's true size, and leave its arguments unchanged during a call.
 
 ## What's checked at run time
 - The header aborts the program if the booking or the travel table overlaps the day that's being changed, or if the table's size is 2^48 or more. It goes by the size that C gives, which counts entries. So if you give it in bytes, `clash_check` answers `bad_travel_table`, but `clash_book` may abort.
@@ -81,10 +113,13 @@ rules.stet defines the terms that those proofs use. They're about the Stet sourc
 
 ## What's only tested
 `stet test --scripts` builds a release, and runs the callers in hosts/c/ on it. They test:
-- The machine code. All three calls are compared with a slot-by-slot model in C, on a million generated requests and on every range of an empty day and a full one. The campus load is compared with a checksum.
+- The machine code. All three calls are compared with a slot-by-slot model in C, on a million generated requests and on every range of an empty day and a full one. A long run of bookings and cancellations is compared with a plain list, and the campus load with a checksum.
+- The way to load saved bookings that's shown above.
 - The struct layout as C sees it, and the largest travel table, if the machine can map 8 GB.
 - That several threads can check one day at once.
 - That the header says all three calls finish, with no panic or heap use, and that the archive imports no allocator.
+
+That an id never changes an answer is tested in Stet, on generated days.
 
 On x86-64 the callers run twice: on the version that the machine picks, and with the version for older processors forced. test/versions.sh checks that this reaches both, and says that it was skipped on a machine without AVX2 or valgrind. Nothing is run on a real older processor, or for any architecture but the machine's own.
 

@@ -68,6 +68,43 @@ static void test_a_day_holds_a_booking_in_every_slot(void) {
   assert(!memcmp(&copy.booked, &empty.booked, sizeof copy.booked));
 }
 
+enum { building_count = 2 };
+
+// This is README.md's way to load saved bookings.
+static bool load(clash_Day *day, const clash_Booking *saved, size_t count) {
+  static const uint16_t zeros[building_count * building_count] = {0};
+  const clash_TravelTable no_travel = {building_count, {zeros, building_count * building_count}};
+
+  uint16_t cap = day->daily_cap;
+  day->daily_cap = clash_slots_per_day;
+  bool took_all = true;
+  for (size_t i = 0; i < count; i++) {
+    clash_Booking booking = saved[i];
+    booking.is_half_day = false;
+    if (clash_book(day, &booking, &no_travel).kind != clash_Answer_no_conflict) took_all = false;
+  }
+  day->daily_cap = cap;
+  return took_all;
+}
+
+static void test_saved_bookings_load_whatever_rules_they_now_break(void) {
+  const clash_Booking saved[] = {
+      {.id = 1, .building = 1, .start = 110, .length = 10},
+      {.id = 2, .building = 0, .start = 100, .length = 10},
+      {.id = 3, .building = 0, .start = 200, .length = 4, .is_half_day = true},
+  };
+  clash_Day day = {.daily_cap = 5};
+  assert(load(&day, saved, 3));
+  assert(!load(&day, saved, 1));
+
+  clash_Booking booking = {.building = 0, .start = 124, .length = 1};
+  assert(is_conflict(clash_check(&day, &booking, &campus), clash_ConflictKind_missing_travel_buffer, 124));
+  booking.start = 125;
+  assert(is_conflict(clash_check(&day, &booking, &campus), clash_ConflictKind_daily_cap_exceeded, 125));
+  for (int i = 0; i < 3; i++) assert(!clash_unbook(&day, &saved[i]).is_some);
+  assert(clash_check(&day, &booking, &campus).kind == clash_Answer_no_conflict);
+}
+
 static void test_nonsense_is_answered(void) {
   clash_Day day = {.daily_cap = 288};
   const int64_t extremes[] = {INT64_MIN, -1, 289, INT64_MAX};
@@ -132,6 +169,7 @@ static void test_every_drag_across_a_day(void) {
 int main(void) {
   test_c_and_the_library_agree_on_the_bitmap();
   test_a_day_holds_a_booking_in_every_slot();
+  test_saved_bookings_load_whatever_rules_they_now_break();
   test_nonsense_is_answered();
   test_the_largest_travel_table();
   test_every_drag_across_a_day();
