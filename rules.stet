@@ -254,21 +254,12 @@ pub proof fn differ_by_one_booking(without: Day, booking: Booking, holder: Day) 
   require is_same_elsewhere(without, booking, holder)
   claim every other: Booking {
     holds(holder, other) == (holds(without, other) or is_named_alike(other, booking))
-  } by {
-    shared_slot = max(other.start, booking.start)
-    if covers(other, shared_slot) and covers(booking, shared_slot) {
-      prove not has_slot(without.booked, shared_slot)
-      if holds(holder, other) { no_slot_is_held_twice(holder, other, booking, shared_slot) }
-    }
   }
 }
 
 pub proof fn no_slot_is_held_twice(day: Day, one: Booking, other: Booking, slot: Int) {
   require holds(day, one), holds(day, other), covers(one, slot), covers(other, slot)
   claim is_named_alike(one, other)
-
-  prove has_slot(day.first_slots, max(one.start, other.start))
-  prove has_slot(day.last_slots, min(end_of(one), end_of(other)) - 1)
 }
 
 pub proof fn adding_raises_total(before: Day, booking: Booking, after: Day) {
