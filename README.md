@@ -87,7 +87,7 @@ That still refuses a booking that's invalid, or that overlaps one already loaded
 ## Speed
 hosts/c/campus.c is the load that it's tuned on: 2 million drags over the days of 2,000 resources, which make 400 million checks. Build it as you would the small caller. On a shared 2.1 GHz Xeon it takes about 5.5 s, of which about 2 s is the calendar's own work. Checks at scattered positions take two to three times as long as those that follow a pointer.
 
-A day is 1,848 bytes, of which a check only reads among the first 624. A check uses about 50 bytes of stack.
+A day is 1,848 bytes, but a check looks only in the first 624, and uses about 50 bytes of stack.
 
 ## What's proved
 For every day, booking and travel table:
@@ -95,7 +95,7 @@ For every day, booking and travel table:
 - A request that makes no sense is answered as `invalid` and not with a conflict, and is given the first reason that applies. The one exception is an unknown neighbour, which comes after an overlap or a short half day. NOTES.md has the order.
 - Those rules allow only one answer to each request, and `clash_check` and `clash_book` both give it.
 - The word-at-a-time check gives the same answer as the slot-by-slot one in plain.stet.
-- An accepted booking takes its own slots, which were free, and changes nothing else. A refused one changes nothing.
+- An accepted booking takes its own slots, which were free, and changes no other slot, nor the day's resource or cap. A refused one changes nothing.
 - Once a booking is accepted, the day's booked slots don't exceed its cap.
 - An accepted booking has time for the journey from the booking before it that day, and to the one after it, even if the day is short of time elsewhere.
 - If a day left time for every journey, it still does after `clash_book`. For `clash_unbook`, that's only tested, and only holds if the table has the quickest times.
