@@ -1,7 +1,7 @@
 # Notes
 
 ## Open questions
-None.
+- A move would leave its two old neighbours next to each other, and both are in the same building, which isn't in the table. Is that `unknown_neighbour_building`? It is for now, since the ticket says "either's building", and a check refuses any neighbour that it doesn't know. They'd need no journey, so accepting the move would be safe too.
 
 ## Rules that must always hold
 1. No slot is booked twice, and accepting a booking never disturbs another.
@@ -12,10 +12,13 @@ None.
 6. The word-at-a-time scan gives the same conflict and slot as checking slot by slot.
 7. Dragging a booking anywhere, even off the day, never crashes or hangs the calendar, and never touches the heap.
 8. A cancellation frees one whole booking, the one that it names, or changes nothing. It never frees a slot that another booking holds.
-9. A booking that was accepted can be cancelled once, whatever else has been booked or cancelled since.
+9. A booking that was accepted can be cancelled once, whatever else has been booked, moved or cancelled since. After a move it's named by its new resource, start and length.
+10. A move happens whole or not at all. Afterwards the booking is in exactly one place, with its id and its half-day flag, and no other booking has been disturbed.
+11. If both days had time for every journey before a move, they still do after it.
+12. Trying a move gives the answer that making it would give, and changes nothing.
 
 ## Other rules
-- The first conflict goes by the order of kinds in SPEC.md, and not by the earliest slot. Its slot is always one of the proposed booking's own.
+- The first conflict goes by the order of kinds in SPEC.md, and not by the earliest slot. `strands_neighbours` comes last, and is the only one whose slot isn't the proposed booking's own.
 - A cancellation is never refused for travel or for the cap, since the meeting is off either way.
 - A day stands alone, and travel across midnight isn't checked.
 - A half-day booking may start at any slot, and may be longer than 48 slots.
@@ -23,5 +26,6 @@ None.
 - Travel times may differ by direction. Staying in one building needs no buffer, whatever the table says.
 - A request that makes no sense is answered as invalid before any conflict is looked for. The exception is a neighbour's building that isn't in the table, which is found when travel is checked: after an overlap or a short half day, and before a missing buffer on either side or the cap.
 - A request that's invalid in several ways is given the first of these reasons: wrong resource, bad slot range, bad travel table, unknown building, unknown neighbour's building. `unbook` has the first two, and then `not_booked`.
-- A day whose cap was lowered below what's booked takes nothing more, and the conflict is at the booking's first slot. One of its bookings can only be moved or shortened if that brings the day within its cap.
-- If a caller frees any of a booking's slots by hand, the day no longer holds that booking. Cancelling it gives `not_booked`, and the rest of its slots stay booked.
+- A day whose cap was lowered below what's booked takes nothing more, and the conflict is at the booking's first slot. One of its bookings can only be moved or shortened on that day if that brings the day within its cap. It can still move to another day.
+- A move is refused for stranding its old neighbours even if the day was already short of time. One that leaves the booking where it is gets the same tests as any other.
+- If a caller frees any of a booking's slots by hand, the day no longer holds that booking. Cancelling or moving it gives `not_booked`, and the rest of its slots stay booked.
