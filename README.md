@@ -64,7 +64,7 @@ You choose each booking's `id`, from 0 to 4,294,967,295. If you set none it's 0,
 ### Loading saved bookings
 Slots that you fill in by hand belong to no booking, so no cancellation frees them. Start such a day from all zeros, and set only `resource`, `daily_cap`, `booked` and `buildings`.
 
-To load bookings so that they can be cancelled, book each one, with its id, into a day that doesn't have their slots marked. Lift the cap while you do, use a table of zeros, and clear the half-day flag. They then load in any order, even if the day is now over its cap or short of travel time. Here `building_count` is a constant of yours, which has to cover every saved booking's building.
+To load bookings so that they can be cancelled, book each one, with its id and its half-day flag, into a day that doesn't have their slots marked. Lift the cap while you do, and use a table of zeros. They then load in any order, even if the day is now over its cap or short of travel time. Here `building_count` is a constant of yours, which has to cover every saved booking's building.
 ```c
 static bool load(clash_Day *day, const clash_Booking *saved, size_t count) {
   static const uint16_t zeros[building_count * building_count] = {0};
@@ -74,20 +74,18 @@ static bool load(clash_Day *day, const clash_Booking *saved, size_t count) {
   day->daily_cap = clash_slots_per_day;
   bool took_all = true;
   for (size_t i = 0; i < count; i++) {
-    clash_Booking booking = saved[i];
-    booking.is_half_day = false;
-    if (clash_book(day, &booking, &no_travel).kind != clash_Answer_no_conflict) took_all = false;
+    if (clash_book(day, &saved[i], &no_travel).kind != clash_Answer_no_conflict) took_all = false;
   }
   day->daily_cap = cap;
   return took_all;
 }
 ```
-That still refuses a booking that's invalid, or that overlaps one already loaded.
+That still refuses a booking that's invalid, one that overlaps another already loaded, and a half day of fewer than 48 slots.
 
 ## Speed
 hosts/c/campus.c is the load that it's tuned on: 2 million drags over the days of 2,000 resources, which make 400 million checks. Build it as you would the small caller. On a shared 2.1 GHz Xeon it takes about 5.5 s, of which about 2 s is the calendar's own work. Checks at scattered positions take two to three times as long as those that follow a pointer.
 
-A day is 1,848 bytes, but a check looks only in the first 624, and uses about 50 bytes of stack.
+A day is 1,888 bytes, but a check looks only in the first 624, and uses about 50 bytes of stack.
 
 ## What's proved
 For every day, booking and travel table:

@@ -93,6 +93,7 @@ export fn book(edit day: Day, booking: Booking, travel: TravelTable) -> Answer {
     bitmap.set_only(edit day.first_slots, booking.start, end, booking.start)
     bitmap.set_only(edit day.last_slots, booking.start, end, end - 1)
     day.ids[booking.start] = booking.id
+    bitmap.set_range(edit day.half_days, booking.start, booking.start + 1, booking.is_half_day)
     proof rules.differ_by_one_booking(old day, booking, day)
     proof rules.adding_raises_total(old day, booking, day)
     proof rules.adding_keeps_travelable(old day, booking, day, travel)

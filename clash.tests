@@ -173,6 +173,16 @@ test "a booking takes exactly its own slots, and gives them back" (stay: Stay) {
   expect day.booked == day_with([]).booked
 }
 
+test "a day remembers whether a booking is a half day, whatever was there before" {
+  var day = day_with([])
+  for is_half_day in [true, false, true] {
+    booking = Booking { ..booking_in(0, 95, 48), is_half_day }
+    expect book(edit day, booking, campus()) == :no_conflict
+    expect bitmap.is_set(day.half_days, 95) == is_half_day
+    expect unbook(edit day, booking) is none
+  }
+}
+
 test "a refused booking changes nothing" {
   before = day_with([booking_in(0, 100, 10)], daily_cap: 20)
   booking = each(

@@ -41,6 +41,9 @@ pub data Day {
 
   // Each booking's id, at its first slot. The other entries are ignored.
   ids: [BookingId; slots_per_day] = [0; slots_per_day],
+
+  // Whether each booking was accepted as a half day, at its first slot. The other bits are ignored.
+  half_days: Bitmap = [0; words_per_day],
 }
 
 // A proposed booking, of `length` slots from `start` on.

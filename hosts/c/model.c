@@ -96,7 +96,8 @@ static bool is_same_day(const clash_Day *a, const clash_Day *b) {
          !memcmp(&a->buildings, &b->buildings, sizeof a->buildings) &&
          !memcmp(&a->first_slots, &b->first_slots, sizeof a->first_slots) &&
          !memcmp(&a->last_slots, &b->last_slots, sizeof a->last_slots) &&
-         !memcmp(&a->ids, &b->ids, sizeof a->ids);
+         !memcmp(&a->ids, &b->ids, sizeof a->ids) &&
+         !memcmp(&a->half_days, &b->half_days, sizeof a->half_days);
 }
 
 // Makes all three calls, on copies of the day where they'd change it. The day was filled in by hand,
@@ -120,6 +121,7 @@ static void compare(const clash_Day *day, const clash_Booking *booking,
     expected.first_slots.data[start / 32] |= UINT32_C(1) << start % 32;
     expected.last_slots.data[(end - 1) / 32] |= UINT32_C(1) << (end - 1) % 32;
     expected.ids.data[start] = booking->id;
+    expected.half_days.data[start / 32] |= (uint32_t)booking->is_half_day << start % 32;
   }
   assert(is_same_answer(clash_book(&actual, booking, travel), answer));
   assert(is_same_day(&actual, &expected));

@@ -79,19 +79,17 @@ static bool load(clash_Day *day, const clash_Booking *saved, size_t count) {
   day->daily_cap = clash_slots_per_day;
   bool took_all = true;
   for (size_t i = 0; i < count; i++) {
-    clash_Booking booking = saved[i];
-    booking.is_half_day = false;
-    if (clash_book(day, &booking, &no_travel).kind != clash_Answer_no_conflict) took_all = false;
+    if (clash_book(day, &saved[i], &no_travel).kind != clash_Answer_no_conflict) took_all = false;
   }
   day->daily_cap = cap;
   return took_all;
 }
 
-static void test_saved_bookings_load_whatever_rules_they_now_break(void) {
+static void test_saved_bookings_load_over_the_cap_and_short_of_time(void) {
   const clash_Booking saved[] = {
       {.id = 1, .building = 1, .start = 110, .length = 10},
       {.id = 2, .building = 0, .start = 100, .length = 10},
-      {.id = 3, .building = 0, .start = 200, .length = 4, .is_half_day = true},
+      {.id = 3, .building = 0, .start = 200, .length = 48, .is_half_day = true},
   };
   clash_Day day = {.daily_cap = 5};
   assert(load(&day, saved, 3));
@@ -103,6 +101,17 @@ static void test_saved_bookings_load_whatever_rules_they_now_break(void) {
   assert(is_conflict(clash_check(&day, &booking, &campus), clash_ConflictKind_daily_cap_exceeded, 125));
   for (int i = 0; i < 3; i++) assert(!clash_unbook(&day, &saved[i]).is_some);
   assert(clash_check(&day, &booking, &campus).kind == clash_Answer_no_conflict);
+}
+
+static void test_a_saved_half_day_that_is_too_short_is_refused(void) {
+  const clash_Booking saved[] = {
+      {.id = 3, .start = 200, .length = 47, .is_half_day = true},
+      {.id = 4, .start = 100, .length = 47},
+  };
+  clash_Day day = {.daily_cap = 288};
+  assert(!load(&day, saved, 2));
+  assert(clash_unbook(&day, &saved[0]).is_some);
+  assert(!clash_unbook(&day, &saved[1]).is_some);
 }
 
 static void test_nonsense_is_answered(void) {
@@ -169,7 +178,8 @@ static void test_every_drag_across_a_day(void) {
 int main(void) {
   test_c_and_the_library_agree_on_the_bitmap();
   test_a_day_holds_a_booking_in_every_slot();
-  test_saved_bookings_load_whatever_rules_they_now_break();
+  test_saved_bookings_load_over_the_cap_and_short_of_time();
+  test_a_saved_half_day_that_is_too_short_is_refused();
   test_nonsense_is_answered();
   test_the_largest_travel_table();
   test_every_drag_across_a_day();
