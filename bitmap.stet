@@ -112,6 +112,23 @@ pub fn is_set(bits: Bitmap, slot: Slot) -> Bool {
   (bits[slot / slots_per_word] >> (slot % slots_per_word)) & 1 == 1
 }
 
+// Returns whether every slot from `start` up to `end` is booked.
+pub inline fn is_full(booked: Bitmap, start: Int, end: Int) -> Bool {
+  require 0 <= start < end <= slots_per_day
+  claim result == every slot in start..end { has_slot(booked, slot) }
+
+  last = end - 1
+  var index = start / slots_per_word, mask = ~low_bits(start % slots_per_word)
+  while index < last / slots_per_word {
+    if booked[index] & mask != mask { return false }
+    index += 1
+    mask = u32.max_value()
+  }
+
+  mask &= u32.max_value() >> (slots_per_word - 1 - last % slots_per_word)
+  booked[index] & mask == mask
+}
+
 // Marks the slots from `start` up to `end` as booked or as free.
 pub fn set_range(edit booked: Bitmap, start: Int, end: Int, is_booked: Bool) {
   require 0 <= start < end <= slots_per_day

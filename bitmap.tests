@@ -45,3 +45,14 @@ test "a range is set and cleared exactly, wherever it meets the edges of words" 
     for at in 0..9 { expect full[at] == ~range[at] }
   }
 }
+
+test "a range is full unless it has the one free slot" {
+  hole = each(0, 1, 31, 32, 33, 100, 255, 256, 287)
+  var booked = [u32.max_value(); 9]
+  set_range(edit booked, hole, hole + 1, false)
+  for start in 0..288 {
+    for end in start + 1..=288 {
+      expect is_full(booked, start, end) == not (start <= hole < end)
+    }
+  }
+}

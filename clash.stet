@@ -141,8 +141,7 @@ export fn unbook(edit day: Day, booking: Booking) -> Problem? {
   claim never allocates
   claim never frees
 
-  if placement_problem(day, booking) is some(problem) { return problem }
-  if not is_held(day, booking) { return :not_booked }
+  if naming_problem(day, booking) is some(problem) { return problem }
   end = booking.start + booking.length
   bitmap.set_range(edit day.booked, booking.start, end, false)
   bitmap.set_range(edit day.first_slots, booking.start, end, false)
@@ -151,17 +150,23 @@ export fn unbook(edit day: Day, booking: Booking) -> Problem? {
   none
 }
 
-fn is_held(day: Day, booking: Booking) -> Bool {
+// Returns why the request doesn't name one of the day's bookings, or none if it does.
+inline fn naming_problem(day: Day, booking: Booking) -> Problem? {
+  if placement_problem(day, booking) is some(problem) { return problem }
+  if not is_held(day, booking) { return :not_booked }
+  none
+}
+
+inline fn is_held(day: Day, booking: Booking) -> Bool {
   require placement_problem(day, booking) is none
+  claim result == rules.holds(day, booking)
 
   (first, last) = (booking.start, booking.start + booking.length - 1)
-  for slot in first..last + 1 {
-    if not bitmap.is_set(day.booked, slot) { return false }
-    if bitmap.is_set(day.first_slots, slot) != (slot == first) { return false }
-    if bitmap.is_set(day.last_slots, slot) != (slot == last) { return false }
-  }
-
   day.ids[first] == booking.id
+    and bitmap.is_full(day.booked, first, last + 1)
+    and bitmap.is_set(day.first_slots, first)
+    and (first == last or bitmap.free_until(day.first_slots, first + 1) > last)
+    and bitmap.free_until(day.last_slots, first) == last
 }
 
 // `simd` keeps this from being inlined into `book`. If it were, the build would keep no guards at
