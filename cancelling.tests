@@ -1,15 +1,11 @@
 import ./clash { book, check, unbook }
-import ./helpers { booking_in, conflict, day_with, half_day_in }
-import ./schedule { Booking, BookingId, Building, TravelTable }
+import ./helpers { booking_in, conflict, day_with, half_day_in, numbered }
+import ./schedule { Booking, BookingId, TravelTable }
 
 const two_buildings_slots: [u16; 4] = [0, 3, 4, 0]
 
 fn two_buildings() -> TravelTable {
   TravelTable { building_count: 2, slots: two_buildings_slots }
-}
-
-fn numbered(id: BookingId, start: Int, length: Int, building: Building = 0) -> Booking {
-  Booking { ..booking_in(building, start, length), id }
 }
 
 test "a repeated cancellation doesn't free the booking that took its place" {

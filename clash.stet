@@ -9,7 +9,7 @@ import ./bitmap
 import ./plain
 import ./rules
 import ./schedule {
-  Answer, Booking, Building, Conflict, ConflictKind, Day, Problem, Slot, TravelTable,
+  Answer, Bitmap, Booking, Building, Conflict, ConflictKind, Day, Place, Problem, Slot, TravelTable,
   half_day_slots, slots_per_day,
 }
 
@@ -24,12 +24,19 @@ export inline simd fn check(day: Day, booking: Booking, travel: TravelTable) -> 
 
   // Nothing here is vector code. `inline` saves a second call inside the function that C calls, and
   // `simd` adds a version with newer processors' bit instructions.
+  check_among(day.booked, day, booking, travel)
+}
+
+// Checks the booking as if these were the day's booked slots, so that a move needn't copy the day.
+inline fn check_among(booked: Bitmap, day: Day, booking: Booking, travel: TravelTable) -> Answer {
+  claim result == plain.check(Day { ..day, booked }, booking, travel)
+
   if placement_problem(day, booking) is some(problem) { return :invalid(problem) }
   if travel_problem(travel, booking.building) is some(problem) { return :invalid(problem) }
   (start, end) = (booking.start, booking.start + booking.length)
 
   // One scan finds either an overlap or the next booking.
-  next = bitmap.free_until(day.booked, start)
+  next = bitmap.free_until(booked, start)
   if next < end { return conflict_at(:overlap, next) }
 
   if booking.is_half_day and end < start + half_day_slots {
@@ -46,7 +53,7 @@ export inline simd fn check(day: Day, booking: Booking, travel: TravelTable) -> 
     }
   }
 
-  if bitmap.last_booked(day.booked, start) is some(previous) {
+  if bitmap.last_booked(booked, start) is some(previous) {
     from = day.buildings[previous]
     if from >= travel.building_count { return :invalid(:unknown_neighbour_building) }
     if from != booking.building
@@ -56,7 +63,7 @@ export inline simd fn check(day: Day, booking: Booking, travel: TravelTable) -> 
   }
 
   // This is before `start` if the day is already over its cap, as when the cap was lowered.
-  cap_reached = start + day.daily_cap - (slots_per_day - bitmap.count_free(day.booked))
+  cap_reached = start + day.daily_cap - (slots_per_day - bitmap.count_free(booked))
 
   // Testing for the usual answer first keeps the work of naming a conflict off its path.
   if end <= usable_until and end <= cap_reached { return :no_conflict }
@@ -103,8 +110,7 @@ export fn book(edit day: Day, booking: Booking, travel: TravelTable) -> Answer {
 }
 
 // Frees the whole of the day's booking that has this id, start and length, or else gives a problem
-// and leaves the day as it was. The request's building and half-day flag are ignored. Call it on a
-// copy of the day when a drag picks up an existing booking, so that it doesn't clash with itself.
+// and leaves the day as it was. The request's building and half-day flag are ignored.
 export fn unbook(edit day: Day, booking: Booking) -> Problem? {
   claim (result is none) == (booking.resource == day.resource and rules.holds(old day, booking))
   claim if result is some(problem) {
@@ -148,6 +154,64 @@ export fn unbook(edit day: Day, booking: Booking) -> Problem? {
   bitmap.set_range(edit day.last_slots, booking.start, end, false)
   proof rules.differ_by_one_booking(day, booking, old day)
   none
+}
+
+// Answers whether a booking can be moved or resized, and changes nothing. `booking` names one of
+// the day's bookings, as it does for `unbook`. If the new place is on the same day, `other_day` has
+// to be empty. Otherwise it holds the one day that the booking moves to.
+export inline simd fn try_move(
+  day: Day,
+  booking: Booking,
+  other_day: [Day],
+  to: Place,
+  travel: TravelTable,
+) -> Answer {
+  require other_day.size <= 1
+  claim same as plain.try_move
+  claim never allocates
+  claim never frees
+
+  if naming_problem(day, booking) is some(problem) { return :invalid(problem) }
+  (start, end) = (booking.start, booking.start + booking.length)
+
+  moved = moved_to(day, booking, to)
+  answer = if other_day.is_empty() {
+    var booked = day.booked
+    bitmap.set_range(edit booked, start, end, false)
+    check_among(booked, day, moved, travel)
+  } else {
+    check(other_day[0], moved, travel)
+  }
+
+  if answer is not :no_conflict { return answer }
+
+  // The old neighbours meet if there are both, and the booking is no longer between them.
+  previous = bitmap.last_booked(day.booked, start) else return :no_conflict
+  next = if end < slots_per_day { bitmap.free_until(day.booked, end) } else { slots_per_day }
+  if next == slots_per_day { return :no_conflict }
+  if other_day.is_empty() and previous < to.start < next { return :no_conflict }
+
+  (earlier, later) = (day.buildings[previous], day.buildings[next])
+  if max(earlier, later) >= travel.building_count { return :invalid(:unknown_neighbour_building) }
+  if earlier != later and next <= previous + travel_time(travel, earlier, later) {
+    return conflict_at(:strands_neighbours, next)
+  }
+
+  :no_conflict
+}
+
+// Returns the day's booking in its new place, with the half-day flag that the day remembers.
+inline fn moved_to(day: Day, booking: Booking, to: Place) -> Booking {
+  require placement_problem(day, booking) is none
+
+  Booking {
+    resource: to.resource,
+    building: to.building,
+    start: to.start,
+    length: to.length,
+    is_half_day: bitmap.is_set(day.half_days, booking.start),
+    id: booking.id,
+  }
 }
 
 // Returns why the request doesn't name one of the day's bookings, or none if it does.

@@ -1,4 +1,6 @@
-import ./schedule { Answer, Booking, Building, ConflictKind, Conflict, Day, Slot, TravelTable }
+import ./schedule {
+  Answer, Booking, BookingId, Building, ConflictKind, Conflict, Day, Slot, TravelTable,
+}
 
 pub const projector = 7
 
@@ -13,6 +15,10 @@ pub fn campus() -> TravelTable { TravelTable { building_count: 3, slots: campus_
 
 pub fn booking_in(building: Building, start: Int, length: Int) -> Booking {
   Booking { resource: projector, building, start, length }
+}
+
+pub fn numbered(id: BookingId, start: Int, length: Int, building: Building = 0) -> Booking {
+  Booking { ..booking_in(building, start, length), id }
 }
 
 pub fn half_day_in(building: Building, start: Int, length: Int) -> Booking {

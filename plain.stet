@@ -3,7 +3,7 @@
 
 import ./rules { booked_before, is_free, is_next, is_previous }
 import ./schedule {
-  Answer, Bitmap, Booking, Conflict, Day, Slot, TravelTable, half_day_slots, slots_per_day,
+  Answer, Bitmap, Booking, Conflict, Day, Place, Slot, TravelTable, half_day_slots, slots_per_day,
 }
 
 pub fn check(day: Day, booking: Booking, travel: TravelTable) -> Answer {
@@ -59,6 +59,77 @@ pub fn check(day: Day, booking: Booking, travel: TravelTable) -> Answer {
   }
 
   :no_conflict
+}
+
+pub fn try_move(
+  day: Day,
+  booking: Booking,
+  other_day: [Day],
+  to: Place,
+  travel: TravelTable,
+) -> Answer {
+  require other_day.size <= 1
+
+  if booking.resource != day.resource { return :invalid(:wrong_resource) }
+  if booking.start < 0 or booking.length < 1 or booking.length > slots_per_day - booking.start {
+    return :invalid(:bad_slot_range)
+  }
+
+  if not has_booking(day, booking) { return :invalid(:not_booked) }
+
+  moved = Booking {
+    resource: to.resource,
+    building: to.building,
+    start: to.start,
+    length: to.length,
+    is_half_day: is_set(day.half_days, booking.start),
+    id: booking.id,
+  }
+
+  rest = without(day, booking)
+  answer = check(other_day.first() else rest, moved, travel)
+  if answer is not :no_conflict { return answer }
+
+  previous = last_booked(rest.booked, booking.start) else return :no_conflict
+  next = first_booked(rest.booked, booking.start) else return :no_conflict
+  if other_day.is_empty() and previous < to.start and to.start + to.length <= next {
+    return :no_conflict
+  }
+
+  count = Int(travel.building_count)
+  (earlier, later) = (day.buildings[previous], day.buildings[next])
+  if earlier >= count or later >= count { return :invalid(:unknown_neighbour_building) }
+  gap = next - previous - 1
+  if earlier != later and gap < travel.slots[earlier * count + later] {
+    return :conflict(Conflict { kind: :strands_neighbours, slot: next })
+  }
+
+  :no_conflict
+}
+
+fn has_booking(day: Day, booking: Booking) -> Bool {
+  require 0 <= booking.start and 1 <= booking.length <= slots_per_day - booking.start
+
+  (first, last) = (booking.start, booking.start + booking.length - 1)
+  for slot in first..last + 1 {
+    if not is_set(day.booked, slot) { return false }
+    if is_set(day.first_slots, slot) != (slot == first) { return false }
+    if is_set(day.last_slots, slot) != (slot == last) { return false }
+  }
+
+  day.ids[first] == booking.id
+}
+
+// Returns the day with the booking's slots free.
+pub fn without(day: Day, booking: Booking) -> Day {
+  require 0 <= booking.start and 1 <= booking.length <= slots_per_day - booking.start
+
+  var booked = day.booked
+  for slot in booking.start..booking.start + booking.length {
+    booked[slot / 32] &= ~(u32(1) << (slot % 32))
+  }
+
+  Day { ..day, booked }
 }
 
 // Returns the first booked slot from `start` on.

@@ -102,6 +102,8 @@ spec fn is_first_conflict(
       and not lacks_buffer(day, booking, travel)
       and booked_total(day) + (slot - booking.start) >= day.daily_cap
       and (is_first_slot or booked_total(day) + (slot - booking.start) == day.daily_cap)
+    // Only a move can have this one.
+    :strands_neighbours => false
   }
 }
 
@@ -118,7 +120,7 @@ spec fn has_problem(day: Day, booking: Booking, travel: TravelTable, problem: Pr
       (is_previous(day.booked, slot, booking.start) or is_next(day.booked, slot, end_of(booking)))
         and day.buildings[slot] >= count
     }
-    // Only a cancellation can have this one.
+    // Only a cancellation or a move can have this one.
     :not_booked => false
   }
 }

@@ -56,6 +56,9 @@ pub data Booking {
   id: BookingId = 0,
 }
 
+// Where a booking is moved to. It has no id or half-day flag, since the booking keeps its own.
+pub data Place { resource: Int, building: Building, start: Int, length: Int }
+
 // Going from building a to building b takes slots[a * building_count + b] slots. The entries from a
 // building to itself are ignored. The size of `slots` counts entries, and not bytes.
 pub data TravelTable { building_count: u16, slots: [u16] }
@@ -66,12 +69,16 @@ pub type ConflictKind =
   | too_short_for_half_day
   | missing_travel_buffer
   | daily_cap_exceeded
+  // A move would leave the booking's old neighbours too little time to get from one to the other.
+  | strands_neighbours
 
-// The slot is where the conflict begins, and is always one of the proposed booking's.
+// The slot is where the conflict begins, and is one of the proposed booking's. The exception is
+// strands_neighbours, whose slot is the later neighbour's first, on the day that's being left.
 pub data Conflict { kind: ConflictKind, slot: Slot }
 
-// Why a request couldn't be checked, or a booking couldn't be cancelled. If it has several
-// problems, the first in this order is reported. The first four come before any conflict.
+// Why a request couldn't be checked, or a booking couldn't be cancelled or moved. If it has
+// several problems, the first in this order is reported. The first four come before any conflict.
+// A move reports any problem with the booking that it names before any with the new place.
 pub type Problem =
   // The booking is for one resource, and the day is another's.
   | wrong_resource
@@ -82,9 +89,10 @@ pub type Problem =
   // The booking's building isn't in the table.
   | unknown_building
   // A neighbouring booking's building isn't in the table. This is found when travel is checked,
-  // which is after overlap and too_short_for_half_day.
+  // which is after overlap and too_short_for_half_day. A move looks at its old neighbours last.
   | unknown_neighbour_building
-  // The day holds no booking with this id, start and length. Only `unbook` gives this reason.
+  // The day holds no booking with this id, start and length. Only a cancellation or a move gets
+  // this.
   | not_booked
 
 pub type Answer = no_conflict | conflict(Conflict) | invalid(Problem)

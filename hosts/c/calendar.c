@@ -19,6 +19,7 @@ static const char *const conflict_names[] = {
     [clash_ConflictKind_too_short_for_half_day] = "too short for a half day",
     [clash_ConflictKind_missing_travel_buffer] = "missing travel buffer",
     [clash_ConflictKind_daily_cap_exceeded] = "daily cap exceeded",
+    [clash_ConflictKind_strands_neighbours] = "strands its neighbours",
 };
 
 static const char *const problem_names[] = {
