@@ -200,6 +200,34 @@ export inline simd fn try_move(
   :no_conflict
 }
 
+// Gives the answer that `try_move` would, and moves the booking if that's no_conflict. Any other
+// answer leaves both days as they were.
+export fn move(
+  edit day: Day,
+  booking: Booking,
+  edit other_day: [Day],
+  to: Place,
+  travel: TravelTable,
+) -> Answer {
+  require other_day.size <= 1
+  claim result == try_move(old day, booking, old other_day, to, travel)
+  claim if result is not :no_conflict { day == old day and other_day == old other_day }
+  claim never allocates
+  claim never frees
+
+  answer = try_move(day, booking, other_day, to, travel)
+  if answer is not :no_conflict { return answer }
+
+  // The claims show that neither step can now be refused.
+  moved = moved_to(day, booking, to)
+  _ = unbook(edit day, booking)
+  if other_day.is_empty() {
+    book(edit day, moved, travel)
+  } else {
+    book(edit other_day[0], moved, travel)
+  }
+}
+
 // Returns the day's booking in its new place, with the half-day flag that the day remembers.
 inline fn moved_to(day: Day, booking: Booking, to: Place) -> Booking {
   require placement_problem(day, booking) is none

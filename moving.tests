@@ -1,7 +1,7 @@
-import ./clash { book, try_move }
-import ./helpers { booking_in, campus, conflict, day_with, numbered, projector }
+import ./clash { book, check, move, try_move, unbook }
+import ./helpers { booking_in, campus, conflict, day_with, half_day_in, numbered, projector }
 import ./plain
-import ./schedule { Booking, Building, Day, Place, Slot, TravelTable }
+import ./schedule { Answer, Booking, Building, Day, Place, Slot, TravelTable }
 
 const three_buildings_slots: [u16; 9] = [
   0, 3, 12,
@@ -23,6 +23,150 @@ fn loaded(bookings: [Booking], daily_cap: u16 = 288) -> Day {
   var day = day_with([])
   for booking in bookings { expect book(edit day, booking, no_travel) == :no_conflict }
   Day { ..day, daily_cap }
+}
+
+fn accept(edit day: Day, bookings: [Booking]) {
+  for booking in bookings {
+    expect book(edit day, booking, three_buildings()) == :no_conflict
+  }
+}
+
+// Tries the move and then makes it. The answers have to agree, and a refusal has to change nothing.
+fn drop(
+  edit day: Day,
+  booking: Booking,
+  edit other_day: [Day],
+  to: Place,
+  travel: TravelTable = three_buildings(),
+) -> Answer {
+  before = (day, copy other_day)
+  answer = try_move(day, booking, other_day, to, travel)
+  expect move(edit day, booking, edit other_day, to, travel) == answer
+  if answer is not :no_conflict { expect (day, copy other_day) == before }
+  answer
+}
+
+fn shift(
+  edit day: Day,
+  booking: Booking,
+  to: Place,
+  travel: TravelTable = three_buildings(),
+) -> Answer {
+  var no_other_day = List<Day>()
+  drop(edit day, booking, edit no_other_day, to, travel)
+}
+
+test "a booking moves over its own slots, which don't count against the cap" {
+  var day = day_with([], daily_cap: 12)
+  accept(edit day, [numbered(1, 108, 12)])
+  expect shift(edit day, numbered(1, 108, 12), place(114, 12)) == :no_conflict
+  expect day.booked == day_with([booking_in(0, 114, 12)]).booked
+  expect shift(edit day, numbered(1, 108, 12), place(114, 12)) == :invalid(:not_booked)
+  expect unbook(edit day, numbered(1, 108, 12)) == :not_booked
+  expect shift(edit day, numbered(1, 114, 12), place(114, 13)) == conflict(:daily_cap_exceeded, 126)
+  expect unbook(edit day, numbered(1, 114, 12)) is none
+}
+
+test "the new place is checked as a new booking would be, and may be in another building" {
+  booking = numbered(1, 108, 12)
+  var day = day_with([])
+  accept(edit day, [booking, numbered(2, 140, 6, 1)])
+  expect shift(edit day, booking, place(130, 12)) == conflict(:overlap, 140)
+  expect shift(edit day, booking, place(126, 12)) == conflict(:missing_travel_buffer, 137)
+  expect shift(edit day, booking, place(280, 12)) == :invalid(:bad_slot_range)
+  expect shift(edit day, booking, place(128, 12, 1)) == :no_conflict
+  expect check(day, booking_in(0, 120, 6), three_buildings())
+    == conflict(:missing_travel_buffer, 125)
+  expect check(day, booking_in(0, 108, 12), three_buildings()) == :no_conflict
+}
+
+test "a half day stays one on any day, until it's cancelled and booked again" {
+  var day = day_with([]), other = [Day { resource: 8, daily_cap: 288 }]
+  accept(edit day, [Booking { ..half_day_in(0, 96, 48), id: 5 }])
+  expect shift(edit day, numbered(5, 96, 48), place(96, 47))
+    == conflict(:too_short_for_half_day, 96)
+  expect drop(edit day, numbered(5, 96, 48), edit other, place(150, 48, resource: 8))
+    == :no_conflict
+
+  moved = Booking { ..numbered(5, 150, 48), resource: 8 }
+  expect shift(edit other[0], moved, place(151, 47, resource: 8))
+    == conflict(:too_short_for_half_day, 151)
+  expect unbook(edit other[0], moved) is none
+  accept(edit other[0], [moved])
+  expect shift(edit other[0], moved, place(150, 6, resource: 8)) == :no_conflict
+}
+
+test "only the cap of the day that a booking lands on matters" {
+  (first, third) = (numbered(1, 108, 12), numbered(3, 200, 12))
+  var day = day_with([]), other = [Day { resource: 8, daily_cap: 20 }]
+  accept(edit day, [first, third])
+  day.daily_cap = 5
+  accept(edit other[0], [Booking { ..numbered(2, 60, 12), resource: 8 }])
+
+  expect drop(edit day, first, edit other, place(108, 12, resource: 8))
+    == conflict(:daily_cap_exceeded, 116)
+  expect drop(edit day, first, edit other, place(108, 8, resource: 8)) == :no_conflict
+  expect shift(edit day, third, place(210, 12)) == conflict(:daily_cap_exceeded, 215)
+  expect shift(edit day, third, place(210, 5)) == :no_conflict
+}
+
+// The way from building 0 to building 2 is quicker by building 1.
+fn day_with_a_stop() -> Day {
+  var day = day_with([])
+  accept(edit day, [numbered(1, 100, 10), numbered(2, 113, 2, 1), numbered(3, 116, 10, 2)])
+  day
+}
+
+test "a stop on the way can't leave until its neighbours have time without it" {
+  var day = day_with_a_stop(), other = [Day { resource: 8, daily_cap: 288 }]
+  expect shift(edit day, numbered(2, 113, 2), place(200, 2, 1))
+    == conflict(:strands_neighbours, 116)
+  expect drop(edit day, numbered(2, 113, 2), edit other, place(113, 2, 1, resource: 8))
+    == conflict(:strands_neighbours, 116)
+  expect shift(edit day, numbered(2, 113, 2), place(104, 2, 1)) == conflict(:overlap, 104)
+  expect shift(edit day, numbered(2, 113, 2), place(114, 1, 1)) == :no_conflict
+
+  expect shift(edit day, numbered(3, 116, 10), place(121, 10, 2)) == :no_conflict
+  expect shift(edit day, numbered(2, 114, 1), place(200, 2, 1))
+    == conflict(:strands_neighbours, 121)
+  expect shift(edit day, numbered(3, 121, 10), place(122, 10, 2)) == :no_conflict
+  expect shift(edit day, numbered(2, 114, 1), place(200, 2, 1)) == :no_conflict
+}
+
+test "an old neighbour that isn't in the table stops a move, but not a cancellation" {
+  two_buildings = TravelTable { building_count: 2, slots: [0, 3, 4, 0] }
+  stop = numbered(2, 113, 2)
+  var day = day_with_a_stop()
+  expect shift(edit day, stop, place(50, 2, 1), two_buildings)
+    == :invalid(:unknown_neighbour_building)
+  expect shift(edit day, stop, place(97, 2, 1), two_buildings)
+    == conflict(:missing_travel_buffer, 97)
+  expect unbook(edit day, stop) is none
+}
+
+test "slots filled in by hand are neighbours that can't move, and another date is another day" {
+  booking = numbered(4, 30, 2)
+  var day = day_with([booking_in(1, 10, 10)]), other = [day_with([])]
+  accept(edit day, [booking])
+  for start in [50, 280] {
+    expect shift(edit day, numbered(0, 10, 10), place(start, 10)) == :invalid(:not_booked)
+  }
+
+  expect shift(edit day, booking, place(23, 2)) == conflict(:missing_travel_buffer, 23)
+  expect shift(edit day, booking, place(30, 2)) == :no_conflict
+  expect drop(edit day, booking, edit other, place(30, 2, resource: 8)) == :invalid(:wrong_resource)
+  expect drop(edit day, booking, edit other, place(30, 2)) == :no_conflict
+  expect day.booked == day_with([booking_in(1, 10, 10)]).booked
+  expect other[0].booked == day_with([booking]).booked
+}
+
+test "a loaded half day stays one, and a move to where it is gets the same tests" {
+  var day = loaded([Booking { ..half_day_in(0, 96, 48), id: 5 }, numbered(6, 144, 6, 1)])
+  expect shift(edit day, numbered(5, 96, 48), place(96, 45))
+    == conflict(:too_short_for_half_day, 96)
+  expect shift(edit day, numbered(5, 96, 48), place(96, 48))
+    == conflict(:missing_travel_buffer, 141)
+  expect shift(edit day, numbered(5, 96, 48), place(93, 48)) == :no_conflict
 }
 
 test "a problem with the booking that's named comes before any with the table or the new place" {
