@@ -158,15 +158,15 @@ export fn unbook(edit day: Day, booking: Booking) -> Problem? {
 
 // Answers whether a booking can be moved or resized, and changes nothing. `booking` names one of
 // the day's bookings, as it does for `unbook`. If the new place is on the same day, `other_day` has
-// to be empty. Otherwise it holds the one day that the booking moves to.
-export inline simd fn try_move(
+// to be empty. Otherwise its first day is the one that the booking moves to, and mustn't be `day`
+// itself. Any after the first are ignored.
+export simd fn try_move(
   day: Day,
   booking: Booking,
   other_day: [Day],
   to: Place,
   travel: TravelTable,
 ) -> Answer {
-  require other_day.size <= 1
   claim same as plain.try_move
   claim never allocates
   claim never frees
@@ -209,7 +209,6 @@ export fn move(
   to: Place,
   travel: TravelTable,
 ) -> Answer {
-  require other_day.size <= 1
   claim result == try_move(old day, booking, old other_day, to, travel)
   claim if result is not :no_conflict { day == old day and other_day == old other_day }
   claim never allocates

@@ -234,6 +234,12 @@ test "a booking at either end of the day has one neighbour, whose building doesn
   expect try_move(day, booking, [day_with([])], place(0, 288), campus()) == :no_conflict
 }
 
+test "only the first other day counts" {
+  var day = loaded([numbered(1, 100, 10)]), others = [day_with([]), day_with([], daily_cap: 0)]
+  expect drop(edit day, numbered(1, 100, 10), edit others, place(0, 10)) == :no_conflict
+  expect others == [loaded([numbered(1, 0, 10)]), day_with([], daily_cap: 0)]
+}
+
 // The stays follow one another closely, so that moving one often strands its neighbours.
 data Stay {
   building: Building where it < 4,

@@ -68,8 +68,6 @@ pub fn try_move(
   to: Place,
   travel: TravelTable,
 ) -> Answer {
-  require other_day.size <= 1
-
   if booking.resource != day.resource { return :invalid(:wrong_resource) }
   if booking.start < 0 or booking.length < 1 or booking.length > slots_per_day - booking.start {
     return :invalid(:bad_slot_range)

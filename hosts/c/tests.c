@@ -7,14 +7,20 @@
 #include <time.h>
 
 #if !defined clash_stet_finishes_check || !defined clash_stet_finishes_book || \
-    !defined clash_stet_finishes_unbook
-#error "The header doesn't say that every call finishes. For book, only a release's header does."
+    !defined clash_stet_finishes_unbook || !defined clash_stet_finishes_try_move || \
+    !defined clash_stet_finishes_move
+#error "The header doesn't say that every call finishes. For some, only a release's header does."
 #endif
 
 _Static_assert(clash_Problem_wrong_resource == 0 && clash_Problem_bad_slot_range == 1 &&
                    clash_Problem_bad_travel_table == 2 && clash_Problem_unknown_building == 3 &&
                    clash_Problem_unknown_neighbour_building == 4 && clash_Problem_not_booked == 5,
                "Callers rely on the reasons' numbers.");
+_Static_assert(clash_ConflictKind_overlap == 0 && clash_ConflictKind_too_short_for_half_day == 1 &&
+                   clash_ConflictKind_missing_travel_buffer == 2 &&
+                   clash_ConflictKind_daily_cap_exceeded == 3 && clash_ConflictKind_strands_neighbours == 4,
+               "Callers rely on the conflicts' numbers.");
+_Static_assert(offsetof(clash_Day, half_days) == 1848, "A saved day's older fields keep their places.");
 
 static const uint16_t two_buildings[] = {0, 3, 5, 0};
 static const clash_TravelTable campus = {.building_count = 2, .slots = {two_buildings, 4}};
@@ -175,6 +181,34 @@ static void test_every_drag_across_a_day(void) {
   assert(accepted == (long)rounds * room * (room + 1) / 2);
 }
 
+// With a booking at each end of both days, a try has to scan every word. The booking that moves
+// fills most of its day, so that finding it and freeing its slots do too.
+static void test_every_move_of_a_long_booking(bool is_to_other_day) {
+  enum { rounds = 100, first_fit = 1 + 3, last_end = 287 - 5, room = last_end - first_fit };
+  clash_Day day = {.daily_cap = 288};
+  mark(&day, 0, 0);
+  mark(&day, 287, 0);
+  clash_Day other = day;
+  clash_DaySlice other_day = {&other, is_to_other_day};
+  clash_Booking booking = {.building = 1, .start = first_fit, .length = room};
+  assert(clash_book(&day, &booking, &campus).kind == clash_Answer_no_conflict);
+
+  long tries = 0, accepted = 0;
+  clock_t began = clock();
+  for (int round = 0; round < rounds; round++) {
+    for (int start = 0; start < clash_slots_per_day; start++) {
+      for (int length = 1; start + length <= clash_slots_per_day; length++, tries++) {
+        clash_Place to = {.building = 1, .start = start, .length = length};
+        accepted += clash_try_move(&day, &booking, other_day, &to, &campus).kind == clash_Answer_no_conflict;
+      }
+    }
+  }
+
+  printf("%ld tries on %s day, %.1f ns each\n", tries, is_to_other_day ? "another" : "the same",
+         1e9 * (clock() - began) / CLOCKS_PER_SEC / tries);
+  assert(accepted == (long)rounds * room * (room + 1) / 2);
+}
+
 int main(void) {
   test_c_and_the_library_agree_on_the_bitmap();
   test_a_day_holds_a_booking_in_every_slot();
@@ -183,4 +217,6 @@ int main(void) {
   test_nonsense_is_answered();
   test_the_largest_travel_table();
   test_every_drag_across_a_day();
+  test_every_move_of_a_long_booking(false);
+  test_every_move_of_a_long_booking(true);
 }
