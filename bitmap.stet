@@ -120,6 +120,12 @@ pub inline fn is_full(booked: Bitmap, start: Int, end: Int) -> Bool {
   last = end - 1
   var index = start / slots_per_word, mask = ~low_bits(start % slots_per_word)
   while index < last / slots_per_word {
+    invariant every bit in 0..32 {
+      has_bit32(mask, bit) == (start <= index * slots_per_word + bit)
+    }
+
+    invariant every slot in start..index * slots_per_word { has_slot(booked, slot) }
+
     if booked[index] & mask != mask { return false }
     index += 1
     mask = u32.max_value()
@@ -188,6 +194,24 @@ fn low_bits(count: Int) -> u32 {
   require 0 <= count < slots_per_word
 
   (u32(1) << count) - 1
+}
+
+pub proof fn same_slots_are_equal(one: Bitmap, other: Bitmap) {
+  require every slot in 0..slots_per_day { has_slot(one, slot) == has_slot(other, slot) }
+  claim one == other
+
+  prove every index in 0..words_per_day { one[index] == other[index] } by {
+    prove every bit in 0..32 {
+      has_slot(one, index * 32 + bit) == has_slot(other, index * 32 + bit)
+    }
+
+    same_bits_are_equal(one[index], other[index])
+  }
+}
+
+proof fn same_bits_are_equal(one: u32, other: u32) {
+  require every bit in 0..32 { has_bit32(one, bit) == has_bit32(other, bit) }
+  claim one == other
 }
 
 // The number of bits that are set among the word's lowest `bits`.

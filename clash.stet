@@ -178,6 +178,7 @@ export simd fn try_move(
   answer = if other_day.is_empty() {
     var booked = day.booked
     bitmap.set_range(edit booked, start, end, false)
+    proof bitmap.same_slots_are_equal(booked, plain.without(day, booking).booked)
     check_among(booked, day, moved, travel)
   } else {
     check(other_day[0], moved, travel)
@@ -220,6 +221,7 @@ export fn move(
   // The claims show that neither step can now be refused.
   moved = moved_to(day, booking, to)
   _ = unbook(edit day, booking)
+  proof bitmap.same_slots_are_equal(day.booked, plain.without(old day, booking).booked)
   if other_day.is_empty() {
     book(edit day, moved, travel)
   } else {

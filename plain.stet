@@ -1,7 +1,7 @@
 // The clash check, one slot at a time. It's the reference for the word-at-a-time check, so it's
 // written to be obvious, and shares no code with that one.
 
-import ./rules { booked_before, is_free, is_next, is_previous }
+import ./rules { booked_before, covers, has_slot, holds, is_free, is_next, is_previous }
 import ./schedule {
   Answer, Bitmap, Booking, Conflict, Day, Place, Slot, TravelTable, half_day_slots, slots_per_day,
 }
@@ -107,6 +107,7 @@ pub fn try_move(
 
 fn has_booking(day: Day, booking: Booking) -> Bool {
   require 0 <= booking.start and 1 <= booking.length <= slots_per_day - booking.start
+  claim result == holds(day, booking)
 
   (first, last) = (booking.start, booking.start + booking.length - 1)
   for slot in first..last + 1 {
@@ -121,9 +122,18 @@ fn has_booking(day: Day, booking: Booking) -> Bool {
 // Returns the day with the booking's slots free.
 pub fn without(day: Day, booking: Booking) -> Day {
   require 0 <= booking.start and 1 <= booking.length <= slots_per_day - booking.start
+  claim result == Day { ..day, booked: result.booked }
+  claim every slot in 0..slots_per_day {
+    has_slot(result.booked, slot) == (has_slot(day.booked, slot) and not covers(booking, slot))
+  }
 
   var booked = day.booked
   for slot in booking.start..booking.start + booking.length {
+    invariant every other in 0..slots_per_day {
+      has_slot(booked, other)
+        == (has_slot(day.booked, other) and not (booking.start <= other < slot))
+    }
+
     booked[slot / 32] &= ~(u32(1) << (slot % 32))
   }
 
