@@ -29,7 +29,11 @@ export inline simd fn check(day: Day, booking: Booking, travel: TravelTable) -> 
 
 // Checks the booking as if these were the day's booked slots, so that a move needn't copy the day.
 inline fn check_among(booked: Bitmap, day: Day, booking: Booking, travel: TravelTable) -> Answer {
-  claim result == plain.check(Day { ..day, booked }, booking, travel)
+  spec seen = Day { ..day, booked }
+
+  claim (result is :no_conflict) == rules.is_acceptable(seen, booking, travel)
+  claim rules.is_right_answer(seen, booking, travel, result)
+  claim result == plain.check(seen, booking, travel)
 
   if placement_problem(day, booking) is some(problem) { return :invalid(problem) }
   if travel_problem(travel, booking.building) is some(problem) { return :invalid(problem) }
@@ -85,6 +89,15 @@ export fn book(edit day: Day, booking: Booking, travel: TravelTable) -> Answer {
         or (result is :no_conflict and rules.is_named_alike(other, booking)))
   }
 
+  claim every slot in 0..slots_per_day {
+    rules.has_slot(day.half_days, slot)
+      == if result is :no_conflict and slot == booking.start {
+        booking.is_half_day
+      } else {
+        rules.has_slot(old day.half_days, slot)
+      }
+  }
+
   // These three judge the day that's left, and not the test that the booking passed.
   claim if result is :no_conflict { rules.booked_total(day) <= day.daily_cap }
   claim if result is :no_conflict { rules.has_time_around(day, booking, travel) }
@@ -114,15 +127,7 @@ export fn book(edit day: Day, booking: Booking, travel: TravelTable) -> Answer {
 export fn unbook(edit day: Day, booking: Booking) -> Problem? {
   claim (result is none) == (booking.resource == day.resource and rules.holds(old day, booking))
   claim if result is some(problem) {
-    day == old day
-      and problem
-        == if booking.resource != day.resource {
-          :wrong_resource
-        } else if not rules.is_inside_day(booking) {
-          :bad_slot_range
-        } else {
-          :not_booked
-        }
+    day == old day and problem == rules.why_not_held(day, booking)
   }
 
   claim day == Day {
@@ -167,6 +172,19 @@ export simd fn try_move(
   to: Place,
   travel: TravelTable,
 ) -> Answer {
+  claim if booking.resource == day.resource and rules.holds(day, booking) {
+    arrived = rules.as_moved(day, booking, to)
+    landing = other_day.first() else plain.without(day, booking)
+    if rules.is_acceptable(landing, arrived, travel) {
+      staying = if other_day.is_empty() { some(arrived) } else { none }
+      rules.is_right_for_neighbours(day, booking, staying, travel, result)
+    } else {
+      rules.is_right_answer(landing, arrived, travel, result)
+    }
+  } else {
+    result == :invalid(rules.why_not_held(day, booking))
+  }
+
   claim same as plain.try_move
   claim never allocates
   claim never frees
@@ -210,8 +228,34 @@ export fn move(
   to: Place,
   travel: TravelTable,
 ) -> Answer {
+  spec arrived = rules.as_moved(old day, booking, to)
+
   claim result == try_move(old day, booking, old other_day, to, travel)
-  claim if result is not :no_conflict { day == old day and other_day == old other_day }
+  claim if result is not :no_conflict {
+    day == old day and other_day == old other_day
+  } else if other_day.is_empty() {
+    rules.is_changed(old day, booking, arrived, day)
+  } else {
+    rules.is_changed(old day, booking, none, day)
+      and rules.is_changed((old other_day)[0], none, arrived, other_day[0])
+      and other_day[1..] == (old other_day)[1..]
+  }
+
+  // These judge the days that are left, and not the tests that the move passed.
+  claim if result is :no_conflict {
+    landing = other_day.first() else day
+    landing.resource == to.resource
+      and rules.holds(landing, arrived)
+      and not rules.is_too_short(arrived)
+      and rules.booked_total(landing) <= landing.daily_cap
+      and rules.has_time_around(landing, arrived, travel)
+  }
+
+  claim if rules.is_travelable(old day, travel) { rules.is_travelable(day, travel) }
+  claim if not other_day.is_empty() and rules.is_travelable((old other_day)[0], travel) {
+    rules.is_travelable(other_day[0], travel)
+  }
+
   claim never allocates
   claim never frees
 
@@ -223,10 +267,14 @@ export fn move(
   _ = unbook(edit day, booking)
   proof bitmap.same_slots_are_equal(day.booked, plain.without(old day, booking).booked)
   if other_day.is_empty() {
-    book(edit day, moved, travel)
+    _ = book(edit day, moved, travel)
+    proof rules.moving_keeps_travelable(old day, booking, moved, day, travel)
   } else {
-    book(edit other_day[0], moved, travel)
+    _ = book(edit other_day[0], moved, travel)
+    proof rules.moving_keeps_travelable(old day, booking, none, day, travel)
   }
+
+  :no_conflict
 }
 
 // Returns the day's booking in its new place, with the half-day flag that the day remembers.

@@ -1,7 +1,7 @@
 // The terms that the claims use, taken from SPEC.md. None of this is built, and it calls none of
 // the code that it judges.
 
-import ./schedule { Answer, Bitmap, Booking, Building, Conflict, Day, Problem, TravelTable }
+import ./schedule { Answer, Bitmap, Booking, Building, Conflict, Day, Place, Problem, TravelTable }
 
 pub spec fn has_slot(booked: Bitmap, slot: Int) -> Bool {
   0 <= slot < 288 and has_bit32(booked[slot / 32], slot % 32)
@@ -232,9 +232,101 @@ pub spec fn holds(day: Day, booking: Booking) -> Bool {
     }
 }
 
+// The first reason to refuse a request that doesn't name one of the day's bookings.
+pub spec fn why_not_held(day: Day, booking: Booking) -> Problem {
+  if booking.resource != day.resource {
+    :wrong_resource
+  } else if not is_inside_day(booking) {
+    :bad_slot_range
+  } else {
+    :not_booked
+  }
+}
+
 // A cancellation can't tell these two apart.
 pub spec fn is_named_alike(one: Booking, other: Booking) -> Bool {
   one.id == other.id and one.start == other.start and one.length == other.length
+}
+
+// The day's booking in a new place, with its id and the half-day flag that the day remembers.
+pub spec fn as_moved(day: Day, booking: Booking, to: Place) -> Booking {
+  Booking {
+    resource: to.resource,
+    building: to.building,
+    start: to.start,
+    length: to.length,
+    is_half_day: has_slot(day.half_days, booking.start),
+    id: booking.id,
+  }
+}
+
+// These slots are the booking's neighbours, and it would no longer be between them. `staying` is
+// the booking in its new place, or none if that's on another day.
+spec fn would_meet(
+  day: Day,
+  booking: Booking,
+  staying: Booking?,
+  previous: Int,
+  next: Int,
+) -> Bool {
+  is_previous(day.booked, previous, booking.start)
+    and is_next(day.booked, next, end_of(booking))
+    and not (staying is some(moved) and previous < moved.start and end_of(moved) <= next)
+}
+
+// The answer to a move whose new place is acceptable, so that only its old neighbours can stop it.
+pub spec fn is_right_for_neighbours(
+  day: Day,
+  booking: Booking,
+  staying: Booking?,
+  travel: TravelTable,
+  answer: Answer,
+) -> Bool {
+  (every previous in 0..288 {
+    every next in 0..288 {
+      if would_meet(day, booking, staying, previous, next) {
+        (from, to) = (day.buildings[previous], day.buildings[next])
+        if from >= travel.building_count or to >= travel.building_count {
+          answer is :invalid(:unknown_neighbour_building)
+        } else if is_rushed(travel, from, to, next - previous - 1) {
+          answer is :conflict(found) and found.kind is :strands_neighbours and found.slot == next
+        } else {
+          answer is :no_conflict
+        }
+      }
+    }
+  })
+    and (answer is :no_conflict or any previous in 0..288 {
+      any next in 0..288 { would_meet(day, booking, staying, previous, next) }
+    })
+}
+
+// `after` is `before` with one booking gone and one added in free slots, where either may be none.
+// Every other booking keeps its slots, its building, its id and its half-day flag.
+pub spec fn is_changed(before: Day, gone: Booking?, added: Booking?, after: Day) -> Bool {
+  has_changed_slots(before, gone, added, after) and every other: Booking {
+    holds(after, other)
+      == ((holds(before, other) and not (gone is some(one) and is_named_alike(other, one)))
+        or (added is some(one) and is_named_alike(other, one)))
+  }
+}
+
+spec fn has_changed_slots(before: Day, gone: Booking?, added: Booking?, after: Day) -> Bool {
+  after.resource == before.resource
+    and after.daily_cap == before.daily_cap
+    and every slot in 0..288 {
+      stays = has_slot(before.booked, slot) and not (gone is some(one) and covers(one, slot))
+      if added is some(one) and covers(one, slot) {
+        not stays
+          and has_slot(after.booked, slot)
+          and after.buildings[slot] == one.building
+          and has_slot(after.half_days, one.start) == one.is_half_day
+      } else {
+        has_slot(after.booked, slot) == stays
+          and after.buildings[slot] == before.buildings[slot]
+          and has_slot(after.half_days, slot) == has_slot(before.half_days, slot)
+      }
+    }
 }
 
 // Outside the booking's slots, the two days have the same bookings in the same places.
@@ -282,6 +374,24 @@ pub proof fn adding_keeps_travelable(
 ) {
   require is_inside_day(booking), is_added(before, booking, after)
   require not lacks_buffer(before, booking, travel)
+  claim if is_travelable(before, travel) { is_travelable(after, travel) }
+}
+
+// This can't go by way of the day without the booking, which may be short of time if the booking
+// stays between its neighbours.
+pub proof fn moving_keeps_travelable(
+  before: Day,
+  booking: Booking,
+  staying: Booking?,
+  after: Day,
+  travel: TravelTable,
+) {
+  require holds(before, booking), has_changed_slots(before, booking, staying, after)
+  require if staying is some(moved) {
+    is_inside_day(moved) and has_time_around(after, moved, travel)
+  }
+
+  require is_right_for_neighbours(before, booking, staying, travel, :no_conflict)
   claim if is_travelable(before, travel) { is_travelable(after, travel) }
 }
 
