@@ -2,40 +2,56 @@
 
 must be proved
 
-import ./clash { book, unbook }
+import ./clash { book, move, unbook }
 import ./rules { covers, has_slot, holds, is_named_alike }
-import ./schedule { Bitmap, Booking, Building, Day, TravelTable, slots_per_day }
+import ./schedule { Bitmap, Booking, Building, Day, Place, TravelTable, slots_per_day }
 
-pub type Request = book(Booking) | cancel(Booking)
+pub type Request =
+  | book(Booking)
+  | cancel(Booking)
+  | move_within(Booking, Place)
+  | move_out_to(Day, Booking, Place)
+  | move_in_from(Day, Booking, Place)
 
-// An accepted booking keeps all of its slots, whatever else is booked or cancelled. Then its own
-// cancellation succeeds, and a repeat of that is refused.
+// An accepted booking keeps all of its slots, its building and its half-day flag, whatever else is
+// booked, moved or cancelled. Then its own cancellation succeeds, and a repeat of that is refused.
 pub fn a_booking_stays_until_cancelled(
   edit day: Day,
   booking: Booking,
   others: [Request],
   travel: TravelTable,
 ) -> ProofOnly<Bool> {
-  proved require every request in others {
-    if request is :cancel(other) { not is_named_alike(other, booking) }
-  }
-
+  proved require every request in others { not names(request, booking) }
   claim result
 
   if book(edit day, booking, travel) is not :no_conflict { return proof_only(true) }
   for request in others {
-    invariant day.resource == booking.resource and holds(day, booking)
+    invariant day.resource == booking.resource and holds(day, booking) and is_intact(day, booking)
 
     carry_out(edit day, request, travel)
   }
 
-  spec keeps_its_slots = every slot in 0..slots_per_day {
-    if covers(booking, slot) { has_slot(day.booked, slot) }
-  }
-
+  spec was_intact = is_intact(day, booking)
   first = unbook(edit day, booking)
   second = unbook(edit day, booking)
-  proof_only(keeps_its_slots and first is none and second is some(:not_booked))
+  proof_only(was_intact and first is none and second is some(:not_booked))
+}
+
+// The request would cancel or move this booking of the day's.
+spec fn names(request: Request, booking: Booking) -> Bool {
+  match request {
+    :cancel(named) | :move_within(named, _) | :move_out_to(_, named, _) =>
+      is_named_alike(named, booking)
+    :book(_) | :move_in_from(_, _, _) => false
+  }
+}
+
+spec fn is_intact(day: Day, booking: Booking) -> Bool {
+  has_slot(day.half_days, booking.start) == booking.is_half_day and every slot in 0..slots_per_day {
+    if covers(booking, slot) {
+      has_slot(day.booked, slot) and day.buildings[slot] == booking.building
+    }
+  }
 }
 
 // If a day is filled in with only its slots and buildings, no requests ever free those slots.
@@ -67,8 +83,28 @@ pub fn slots_filled_by_hand_stay_booked(
 }
 
 fn carry_out(edit day: Day, request: Request, travel: TravelTable) {
+  claim day.resource == old day.resource
+  claim every kept: Booking {
+    if holds(old day, kept) and is_intact(old day, kept) and not names(request, kept) {
+      holds(day, kept) and is_intact(day, kept)
+    }
+  }
+
   match request {
     :book(booking) => { _ = book(edit day, booking, travel) }
     :cancel(booking) => { _ = unbook(edit day, booking) }
+    :move_within(booking, to) => {
+      var no_other_day = List<Day>()
+      _ = move(edit day, booking, edit no_other_day, to, travel)
+    }
+    :move_out_to(other, booking, to) => {
+      var other_day = [other]
+      _ = move(edit day, booking, edit other_day, to, travel)
+    }
+    :move_in_from(other, booking, to) => {
+      var source = other, this_day = [day]
+      _ = move(edit source, booking, edit this_day, to, travel)
+      day = this_day[0]
+    }
   }
 }
