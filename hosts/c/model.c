@@ -76,12 +76,78 @@ static clash_Answer model_check(const clash_Day *day, const clash_Booking *booki
   return (clash_Answer){.kind = clash_Answer_no_conflict};
 }
 
+// A day as a plain list of its bookings.
+typedef struct {
+  clash_Booking held[slot_count];
+  int count, resource, daily_cap;
+} Diary;
+
+// Returns the day that has just the diary's bookings.
+static clash_Day day_of(const Diary *diary) {
+  clash_Day day = {.resource = diary->resource, .daily_cap = diary->daily_cap};
+  for (int at = 0; at < diary->count; at++) {
+    const clash_Booking *booking = &diary->held[at];
+    for (int slot = booking->start; slot < booking->start + booking->length; slot++) {
+      set_booked(&day, slot, true);
+      day.buildings.data[slot] = booking->building;
+    }
+  }
+  return day;
+}
+
+// Judges by the lists, and moves the booking if it may. `landing` is `home` for a move within a day.
+static clash_Answer model_move(Diary *home, const clash_Booking *named, Diary *landing,
+                               const clash_Place *to, const clash_TravelTable *travel) {
+  int start = named->start, end = start + named->length, at = 0;
+  if (named->resource != home->resource) return invalid(clash_Problem_wrong_resource);
+  if (start < 0 || end <= start || end > slot_count) return invalid(clash_Problem_bad_slot_range);
+  while (at < home->count && (home->held[at].id != named->id || home->held[at].start != start ||
+                              home->held[at].length != named->length)) {
+    at++;
+  }
+  if (at == home->count) return invalid(clash_Problem_not_booked);
+
+  Diary rest = *home;
+  rest.held[at] = rest.held[--rest.count];
+  clash_Booking moved = home->held[at];
+  moved.resource = to->resource, moved.building = to->building;
+  moved.start = to->start, moved.length = to->length;
+  clash_Day day = day_of(landing == home ? &rest : landing);
+  clash_Answer answer = model_check(&day, &moved, travel);
+  if (answer.kind != clash_Answer_no_conflict) return answer;
+
+  const clash_Booking *earlier = NULL, *later = NULL;
+  for (const clash_Booking *other = rest.held; other < rest.held + rest.count; other++) {
+    if (other->start < start && (!earlier || other->start > earlier->start)) earlier = other;
+    if (other->start > start && (!later || other->start < later->start)) later = other;
+  }
+  if (earlier && later && !(landing == home && earlier->start < to->start && to->start < later->start)) {
+    if (earlier->building >= travel->building_count || later->building >= travel->building_count) {
+      return invalid(clash_Problem_unknown_neighbour_building);
+    }
+    int gap = later->start - (earlier->start + earlier->length);
+    if (is_rushed(travel, earlier->building, later->building, gap)) {
+      return conflict(clash_ConflictKind_strands_neighbours, later->start);
+    }
+  }
+
+  *home = rest;
+  landing->held[landing->count++] = moved;
+  return answer;
+}
+
 // ---- Comparing the library with it ----
 
-// How often each answer was given.
+// How often each answer was given. A move has one more conflict than a check, and one more reason.
 typedef struct {
-  long accepted, conflicts[conflict_count], problems[problem_count];
+  long accepted, conflicts[conflict_count + 1], problems[problem_count + 1];
 } Tally;
+
+static void count_answer(Tally *tally, clash_Answer answer) {
+  if (answer.kind == clash_Answer_no_conflict) tally->accepted++;
+  if (answer.kind == clash_Answer_conflict) tally->conflicts[answer.conflict.kind]++;
+  if (answer.kind == clash_Answer_invalid) tally->problems[answer.invalid]++;
+}
 
 static bool is_same_answer(clash_Answer a, clash_Answer b) {
   if (a.kind != b.kind) return false;
@@ -100,16 +166,14 @@ static bool is_same_day(const clash_Day *a, const clash_Day *b) {
          !memcmp(&a->half_days, &b->half_days, sizeof a->half_days);
 }
 
-// Makes all three calls, on copies of the day where they'd change it. The day was filled in by hand,
-// so the booking can only be cancelled if it was just accepted.
+// Checks, books, moves to where it is and cancels, on a copy of the day. The day was filled in by
+// hand, so the booking can only be moved or cancelled if it was just accepted.
 static void compare(const clash_Day *day, const clash_Booking *booking,
                     const clash_TravelTable *travel, Tally *tally) {
   int start = booking->start, end = start + booking->length;
   clash_Answer answer = model_check(day, booking, travel);
   assert(is_same_answer(clash_check(day, booking, travel), answer));
-  if (answer.kind == clash_Answer_no_conflict) tally->accepted++;
-  if (answer.kind == clash_Answer_conflict) tally->conflicts[answer.conflict.kind]++;
-  if (answer.kind == clash_Answer_invalid) tally->problems[answer.invalid]++;
+  count_answer(tally, answer);
 
   bool is_accepted = answer.kind == clash_Answer_no_conflict;
   clash_Day actual = *day, expected = *day;
@@ -126,14 +190,20 @@ static void compare(const clash_Day *day, const clash_Booking *booking,
   assert(is_same_answer(clash_book(&actual, booking, travel), answer));
   assert(is_same_day(&actual, &expected));
 
+  bool is_misplaced = is_same_answer(answer, invalid(clash_Problem_wrong_resource)) ||
+                      is_same_answer(answer, invalid(clash_Problem_bad_slot_range));
+  clash_Problem reason = is_misplaced ? answer.invalid : clash_Problem_not_booked;
+  clash_Place same = {booking->resource, booking->building, start, booking->length};
+  if (!is_accepted) answer = invalid(reason);
+  assert(is_same_answer(clash_try_move(&actual, booking, (clash_DaySlice){0}, &same, travel), answer));
+  assert(is_same_answer(clash_move(&actual, booking, (clash_MutableDaySlice){0}, &same, travel), answer));
+  assert(is_same_day(&actual, &expected));
+
   if (is_accepted) {
     expected.booked = day->booked;
     expected.first_slots = day->first_slots;
     expected.last_slots = day->last_slots;
   }
-  bool is_misplaced = is_same_answer(answer, invalid(clash_Problem_wrong_resource)) ||
-                      is_same_answer(answer, invalid(clash_Problem_bad_slot_range));
-  clash_Problem reason = is_misplaced ? answer.invalid : clash_Problem_not_booked;
   clash_ProblemOrNone problem = clash_unbook(&actual, booking);
   assert(problem.is_some == !is_accepted && (is_accepted || problem.value == reason));
   assert(is_same_day(&actual, &expected));
@@ -245,6 +315,93 @@ static void test_a_day_agrees_with_a_list_of_its_bookings(void) {
   assert(cancelled > 10000 && refused > 10000);
 }
 
+// The day has the diary's bookings and no other slots, each in its building and with its flag.
+static void assert_agrees(const clash_Day *day, const Diary *diary) {
+  clash_Day expected = day_of(diary), emptied = *day;
+  assert(!memcmp(&day->booked, &expected.booked, sizeof day->booked));
+  for (int slot = 0; slot < slot_count; slot++) {
+    assert(!is_booked(day, slot) || day->buildings.data[slot] == expected.buildings.data[slot]);
+  }
+  for (const clash_Booking *booking = diary->held; booking < diary->held + diary->count; booking++) {
+    assert((day->half_days.data[booking->start / 32] >> booking->start % 32 & 1) == booking->is_half_day);
+    assert(!clash_unbook(&emptied, booking).is_some);
+  }
+}
+
+// Loads bookings that follow one another closely, so the day may be short of time or over its cap.
+static clash_Day any_loaded_day(uint64_t *seed, int resource, Diary *diary) {
+  enum { count = building_count + 1 };
+  static const uint16_t zeros[count * count];
+  const clash_TravelTable no_travel = {count, {zeros, count * count}};
+
+  clash_Day day = {.resource = resource, .daily_cap = slot_count};
+  *diary = (Diary){.resource = resource, .daily_cap = below(seed, 400)};
+  for (int left = below(seed, 8), start = below(seed, 200); left > 0; left--) {
+    clash_Booking booking = {.resource = resource, .building = any_building(seed), .start = start};
+    booking.id = below(seed, 2);
+    booking.is_half_day = below(seed, 6) == 0;
+    booking.length = booking.is_half_day ? 48 + below(seed, 4) : 1 + below(seed, 6);
+    if (clash_book(&day, &booking, &no_travel).kind != clash_Answer_no_conflict) break;
+    diary->held[diary->count++] = booking;
+    start += booking.length + below(seed, 6);
+  }
+  day.daily_cap = diary->daily_cap;
+  return day;
+}
+
+// Tries and makes one move among the days, and often names a booking or a place that's nearly right.
+static void compare_any_move(clash_Day *days, Diary *diaries, int day_count, uint64_t *seed, Tally *tally) {
+  int home = below(seed, day_count), over = below(seed, 2) ? home : below(seed, day_count);
+  if (diaries[home].count == 0) return;
+  clash_Booking named = diaries[home].held[below(seed, diaries[home].count)];
+  named.is_half_day = below(seed, 2);
+  switch (below(seed, 24)) {
+    case 0: named.resource++; break;
+    case 1: named.id++; break;
+    case 2: named.length--; break;
+    case 3: named.length++; break;
+    case 4: named.start++, named.length--; break;
+  }
+
+  clash_Place to = {.resource = days[over].resource + (below(seed, 32) == 0)};
+  to.building = below(seed, 2) ? named.building : any_building(seed);
+  to.start = below(seed, 2) ? named.start - 8 + below(seed, 17) : below(seed, slot_count);
+  to.length = named.length - 2 + below(seed, 5);
+  const clash_TravelTable *travel = below(seed, 32) == 0 ? &bad_table : &campus;
+
+  clash_Day home_before = days[home], over_before = days[over];
+  clash_Answer answer = model_move(&diaries[home], &named, &diaries[over], &to, travel);
+  count_answer(tally, answer);
+  clash_DaySlice tried = {&days[over], over != home};
+  clash_MutableDaySlice dropped = {&days[over], over != home};
+  assert(is_same_answer(clash_try_move(&days[home], &named, tried, &to, travel), answer));
+  assert(is_same_day(&days[home], &home_before) && is_same_day(&days[over], &over_before));
+  assert(is_same_answer(clash_move(&days[home], &named, dropped, &to, travel), answer));
+  if (answer.kind == clash_Answer_no_conflict) {
+    assert_agrees(&days[home], &diaries[home]);
+    assert_agrees(&days[over], &diaries[over]);
+  } else {
+    assert(is_same_day(&days[home], &home_before) && is_same_day(&days[over], &over_before));
+  }
+}
+
+// Two of the days are one resource's, on different dates.
+static void test_moves_agree_with_lists_of_bookings(void) {
+  enum { day_count = 3 };
+  uint64_t seed = 1;
+  Tally tally = {0};
+  for (int round = 0; round < 10000; round++) {
+    clash_Day days[day_count];
+    Diary diaries[day_count];
+    for (int i = 0; i < day_count; i++) days[i] = any_loaded_day(&seed, 7 + i / 2, &diaries[i]);
+    for (int step = 0; step < 50; step++) compare_any_move(days, diaries, day_count, &seed, &tally);
+  }
+
+  assert(tally.accepted > 10000);
+  for (int kind = 0; kind <= conflict_count; kind++) assert(tally.conflicts[kind] > 1000);
+  for (int problem = 0; problem <= problem_count; problem++) assert(tally.problems[problem] > 1000);
+}
+
 // Long ranges are compiled to vector code, some of which only runs for most of a day.
 static void test_every_range_of_an_empty_day_and_a_full_one(void) {
   clash_Day empty = {.daily_cap = slot_count}, full = empty;
@@ -291,6 +448,7 @@ static void test_threads_share_a_day_and_a_table_without_a_lock(void) {
 int main(void) {
   test_generated_days();
   test_a_day_agrees_with_a_list_of_its_bookings();
+  test_moves_agree_with_lists_of_bookings();
   test_every_range_of_an_empty_day_and_a_full_one();
   test_threads_share_a_day_and_a_table_without_a_lock();
 }

@@ -120,6 +120,45 @@ static void test_a_saved_half_day_that_is_too_short_is_refused(void) {
   assert(!clash_unbook(&day, &saved[1]).is_some);
 }
 
+static void test_a_loaded_half_day_stays_one(void) {
+  const uint16_t times[] = {0, 3, 12, 4, 0, 1, 12, 1, 0};
+  const clash_TravelTable travel = {3, {times, 9}};
+  const clash_Booking saved[] = {
+      {.resource = 7, .id = 5, .start = 96, .length = 48, .is_half_day = true},
+      {.resource = 7, .id = 6, .building = 1, .start = 144, .length = 6},
+  };
+  clash_Day day = {.resource = 7, .daily_cap = 288};
+  assert(load(&day, saved, 2));
+
+  const clash_MutableDaySlice same_day = {0};
+  clash_Booking named = {.resource = 7, .id = 5, .start = 96, .length = 48};
+  clash_Place to = {.resource = 7, .start = 96, .length = 45};
+  assert(is_conflict(clash_move(&day, &named, same_day, &to, &travel), clash_ConflictKind_too_short_for_half_day, 96));
+  to.length = 48;
+  assert(is_conflict(clash_move(&day, &named, same_day, &to, &travel), clash_ConflictKind_missing_travel_buffer, 141));
+  to.start = 93;
+  assert(clash_move(&day, &named, same_day, &to, &travel).kind == clash_Answer_no_conflict);
+}
+
+static void test_a_move_that_makes_no_sense_is_answered(void) {
+  clash_Day day = {.daily_cap = 288}, other = day;
+  clash_Booking booking = {.length = clash_slots_per_day};
+  clash_Place all_day = {.length = clash_slots_per_day};
+  assert(clash_book(&day, &booking, &campus).kind == clash_Answer_no_conflict);
+
+  const int64_t extremes[] = {INT64_MIN, -1, 289, INT64_MAX};
+  for (int i = 0; i < 32; i++) {
+    clash_MutableDaySlice other_day = {&other, i / 16};
+    clash_Booking named = {.start = extremes[i / 4 % 4], .length = extremes[i % 4]};
+    clash_Place to = {.start = named.start, .length = named.length};
+    assert(is_invalid(clash_move(&day, &named, other_day, &all_day, &campus), clash_Problem_bad_slot_range));
+    assert(is_invalid(clash_move(&day, &booking, other_day, &to, &campus), clash_Problem_bad_slot_range));
+  }
+
+  assert(clash_move(&day, &booking, (clash_MutableDaySlice){&other, 1}, &all_day, &campus).kind ==
+         clash_Answer_no_conflict);
+}
+
 static void test_nonsense_is_answered(void) {
   clash_Day day = {.daily_cap = 288};
   const int64_t extremes[] = {INT64_MIN, -1, 289, INT64_MAX};
@@ -156,6 +195,14 @@ static void test_the_largest_travel_table(void) {
   assert(is_conflict(clash_check(&day, &booking, &travel), clash_ConflictKind_missing_travel_buffer, 10));
   booking.start = 11;
   assert(clash_check(&day, &booking, &travel).kind == clash_Answer_no_conflict);
+
+  // A stop in building 0 takes no time to reach, but its neighbours are 10 slots apart without it.
+  clash_Booking stop = {.start = 5, .length = 1};
+  clash_Place to = {.start = 100, .length = 1};
+  mark(&day, 10, last - 1);
+  assert(clash_book(&day, &stop, &travel).kind == clash_Answer_no_conflict);
+  assert(is_conflict(clash_move(&day, &stop, (clash_MutableDaySlice){0}, &to, &travel),
+                     clash_ConflictKind_strands_neighbours, 10));
   free(slots);
 }
 
@@ -214,6 +261,8 @@ int main(void) {
   test_a_day_holds_a_booking_in_every_slot();
   test_saved_bookings_load_over_the_cap_and_short_of_time();
   test_a_saved_half_day_that_is_too_short_is_refused();
+  test_a_loaded_half_day_stays_one();
+  test_a_move_that_makes_no_sense_is_answered();
   test_nonsense_is_answered();
   test_the_largest_travel_table();
   test_every_drag_across_a_day();
