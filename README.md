@@ -37,13 +37,15 @@ int main(void) {
 |-|-|
 | `clash_check` | Answers `no_conflict`, a `conflict`, or `invalid` with the reason, such as a booking that runs off the day |
 | `clash_book` | Gives the same answer, and adds the booking to the day if it's `no_conflict` |
-| `clash_unbook` | Frees the whole booking that has the same id, start and length, or else changes nothing and says why. To drag an existing booking, unbook it from a copy of the day, and check against the copy |
+| `clash_unbook` | Frees the whole booking that has the same id, start and length, or else changes nothing and says why |
+| `clash_try_move` | Answers whether an existing booking can be moved or resized, and changes nothing |
+| `clash_move` | Gives the same answer, and makes the move if it's `no_conflict` |
 
 A day is a plain struct that you own, and you may fill it in yourself. It holds the building of each booked slot, which is how the check knows where the neighbours are. The library keeps no state, so threads only need a lock around a day that one of them changes.
 
 Two things are left to the caller:
-- **Put each journey's quickest time in the table,** even if that's by way of another building. Otherwise moving or freeing a booking can leave its two neighbours too close together, and no answer says so.
-- **Check travel across midnight yourself.** Each call sees one day.
+- **Put each journey's quickest time in the table,** even if that's by way of another building. Otherwise cancelling a booking can leave its two neighbours too close together, and no answer says so. A move that would is refused.
+- **Check travel across midnight yourself.** Each day is judged alone.
 
 The first conflict in this table is the one that's reported.
 
@@ -54,6 +56,72 @@ The first conflict in this table is the one that's reported.
 | `missing_travel_buffer` | The gap to a neighbour in another building is shorter than the travel time | is needed for the journey |
 | `daily_cap_exceeded` | The day would have more than `daily_cap` slots booked | doesn't fit under the cap |
 
+## Moving
+This is a whole drag. It's hosts/c/drag.c, which you build as you would the small caller.
+```c
+#include "clash.h"
+#include <stdio.h>
+
+static const uint16_t times[] = {0, 3, 4, 0};
+static const clash_TravelTable travel = {.building_count = 2, .slots = {times, 4}};
+
+// `over` is the day under the pointer. While that's the booking's own, the slice has to be empty.
+static clash_Answer hover(const clash_Day *home, const clash_Booking *booking,
+                          const clash_Day *over, const clash_Place *to) {
+  return clash_try_move(home, booking, (clash_DaySlice){over, over != home}, to, &travel);
+}
+
+static clash_Answer drop(clash_Day *home, const clash_Booking *booking,
+                         clash_Day *over, const clash_Place *to) {
+  return clash_move(home, booking, (clash_MutableDaySlice){over, over != home}, to, &travel);
+}
+
+static void show(clash_Answer answer) {
+  if (answer.kind == clash_Answer_no_conflict) puts("fits");
+  if (answer.kind == clash_Answer_conflict) printf("conflict at %d\n", (int)answer.conflict.slot);
+  if (answer.kind == clash_Answer_invalid) puts("invalid");
+}
+
+int main(void) {
+  clash_Day monday = {.resource = 7, .daily_cap = 96}, tuesday = monday;
+  clash_Booking lecture = {.resource = 7, .building = 0, .start = 108, .length = 12, .id = 1};
+  clash_Booking seminar = {.resource = 7, .building = 1, .start = 126, .length = 6, .id = 2};
+  show(clash_book(&monday, &lecture, &travel));   // fits
+  show(clash_book(&tuesday, &seminar, &travel));  // fits
+
+  // Over its own day, where it doesn't clash with itself.
+  clash_Place to = {.resource = 7, .building = 0, .start = 114, .length = 12};
+  show(hover(&monday, &lecture, &monday, &to));  // fits
+
+  // Over another day, where at first there's no time to get to the seminar.
+  show(hover(&monday, &lecture, &tuesday, &to));  // conflict at 123
+  to.start = 111;
+  show(hover(&monday, &lecture, &tuesday, &to));  // fits
+
+  // The drop. From now on, the lecture is named by its new place.
+  clash_Answer answer = drop(&monday, &lecture, &tuesday, &to);
+  show(answer);  // fits
+  if (answer.kind == clash_Answer_no_conflict) {
+    lecture.resource = to.resource;
+    lecture.building = to.building;
+    lecture.start = to.start;
+    lecture.length = to.length;
+  }
+
+  // A resize is a move too.
+  to.length = 6;
+  show(drop(&tuesday, &lecture, &tuesday, &to));  // fits
+}
+```
+A move names a booking as a cancellation does, by its resource, id, start and length. The `clash_Place` has its new resource, building, start and length, any of which may be as before. The booking keeps its id, and whether it was accepted as a half day. To change that, cancel it and book it again.
+
+**The third argument is empty for a move within one day.** Otherwise it holds the other day, which may be another resource's, or the same resource's on another date. Any days after the first are ignored. Never put the booking's own day in it: `clash_try_move` would take it for a second day that has the same bookings, and `clash_move` would abort. `over != home` above sees to that.
+
+The answer is the first of these that applies.
+1. `invalid`, with the same reason, if cancelling the booking would be refused.
+2. Whatever stops a new booking in the new place, as if the old one were gone. Only the cap of the day that it lands on matters.
+3. `strands_neighbours`, if the booking would no longer be between the nearest booked slots before and after it, and the gap between those is shorter than the journey from one's building to the other's. Its slot is the later neighbour's first, **on the day that's being left**. If the two would meet and either's building isn't in the table, the answer is `unknown_neighbour_building`.
+
 ## Cancelling
 You choose each booking's `id`, from 0 to 4,294,967,295. If you set none it's 0, which is an id like any other. Ids may repeat, and never change the answer to `clash_check` or `clash_book`.
 
@@ -62,9 +130,9 @@ You choose each booking's `id`, from 0 to 4,294,967,295. If you set none it's 0,
 **Two bookings with the same id, start and length can't be told apart.** If one is cancelled and the other takes its place, a repeat of that cancellation frees the second. So give different bookings different ids.
 
 ### Loading saved bookings
-Slots that you fill in by hand belong to no booking, so no cancellation frees them. Start such a day from all zeros, and set only `resource`, `daily_cap`, `booked` and `buildings`.
+Slots that you fill in by hand belong to no booking, so no cancellation or move frees them. Start such a day from all zeros, and set only `resource`, `daily_cap`, `booked` and `buildings`.
 
-To load bookings so that they can be cancelled, book each one, with its id and its half-day flag, into a day that doesn't have their slots marked. Lift the cap while you do, and use a table of zeros. They then load in any order, even if the day is now over its cap or short of travel time. Here `building_count` is a constant of yours, which has to cover every saved booking's building.
+To load bookings so that they can be cancelled and moved, book each one, with its id and its half-day flag, into a day that doesn't have their slots marked. Lift the cap while you do, and use a table of zeros. They then load in any order, even if the day is now over its cap or short of travel time. Here `building_count` is a constant of yours, which has to cover every saved booking's building.
 ```c
 static bool load(clash_Day *day, const clash_Booking *saved, size_t count) {
   static const uint16_t zeros[building_count * building_count] = {0};

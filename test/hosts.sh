@@ -12,6 +12,10 @@ if [ "$imports" != "abort writev" ]; then
   exit 1
 fi
 
+# README.md shows the whole of drag.c, whose comments give what it prints.
+sed -n '/^## Moving/,/^```$/p' README.md | sed '1,/^```c$/d; $d' | diff hosts/c/drag.c -
+sed -n 's|.*show(.*  // ||p' hosts/c/drag.c | diff hosts/c/drag.expected -
+
 # run_callers FOLDER [FILE.c] builds each caller in FOLDER, with FILE.c linked in, and runs it.
 run_callers() {
   folder=$1
@@ -20,12 +24,12 @@ run_callers() {
   mkdir -p "$folder"
 
   # Callers link the archive alone, as README.md says, so don't add clash_rt.c here.
-  for program in calendar campus tests model; do
+  for program in calendar drag campus tests model; do
     cc -O2 -Wall -Wextra -Werror -pthread -iquote dist/c "hosts/c/$program.c" "$@" dist/c/libclash.a \
       -o "$folder/$program"
   done
 
-  for program in calendar campus; do
+  for program in calendar drag campus; do
     "$folder/$program" > "$folder/$program.txt"
     diff "hosts/c/$program.expected" "$folder/$program.txt"
   done

@@ -18,11 +18,13 @@ stet release clash.stet --lib c --no-tests -o $out
 # Keeps the names that end in a version. An export's newest has no ending, and jumps to the older.
 versioned() { grep -oE '[^ ]+_v[0-9]+$' | sort -u; }
 
-# versions_run [FILE.c] lists the versioned functions that a short campus load runs.
+# versions_run [FILE.c] lists the versioned functions that a short campus load and a drag run.
 versions_run() {
-  cc -O2 -iquote $out hosts/c/campus.c "$@" $out/libclash.a -o $out/campus
-  valgrind -q --tool=callgrind --callgrind-out-file=$out/calls $out/campus 100 > /dev/null
-  versioned < $out/calls
+  for program in campus drag; do
+    cc -O2 -iquote $out hosts/c/$program.c "$@" $out/libclash.a -o $out/$program
+    valgrind -q --tool=callgrind --callgrind-out-file=$out/$program.calls $out/$program 100 > /dev/null
+  done
+  cat $out/campus.calls $out/drag.calls | versioned
 }
 
 nm $out/libclash.a | versioned > $out/built

@@ -1,0 +1,7 @@
+fits
+fits
+fits
+conflict at 123
+fits
+fits
+fits
