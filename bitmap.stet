@@ -201,10 +201,6 @@ pub proof fn same_slots_are_equal(one: Bitmap, other: Bitmap) {
   claim one == other
 
   prove every index in 0..words_per_day { one[index] == other[index] } by {
-    prove every bit in 0..32 {
-      has_slot(one, index * 32 + bit) == has_slot(other, index * 32 + bit)
-    }
-
     same_bits_are_equal(one[index], other[index])
   }
 }
