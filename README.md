@@ -150,10 +150,14 @@ static bool load(clash_Day *day, const clash_Booking *saved, size_t count) {
 ```
 That still refuses a booking that's invalid, one that overlaps another already loaded, and a half day of fewer than 48 slots.
 
+A day that was saved as the older struct of 1,848 bytes can be copied into a zeroed one. It has no half-day flags, so its bookings all move as ordinary ones unless you load them this way.
+
 ## Speed
 hosts/c/campus.c is the load that it's tuned on: 2 million drags over the days of 2,000 resources, which make 400 million checks. Build it as you would the small caller. On a shared 2.1 GHz Xeon it takes about 5.5 s, of which about 2 s is the calendar's own work. Checks at scattered positions take two to three times as long as those that follow a pointer.
 
 A day is 1,888 bytes, but a check looks only in the first 624, and uses about 50 bytes of stack.
+
+Trying a move takes about as long as three or four checks, even for a booking that fills the day, and about 300 bytes of stack. It copies no day. hosts/c/tests.c prints the times.
 
 ## What's proved
 For every day, booking and travel table:
@@ -161,12 +165,16 @@ For every day, booking and travel table:
 - A request that makes no sense is answered as `invalid` and not with a conflict, and is given the first reason that applies. The one exception is an unknown neighbour, which comes after an overlap or a short half day. NOTES.md has the order.
 - Those rules allow only one answer to each request, and `clash_check` and `clash_book` both give it.
 - The word-at-a-time check gives the same answer as the slot-by-slot one in plain.stet.
-- An accepted booking takes its own slots, which were free, and changes no other slot, nor the day's resource or cap. A refused one changes nothing.
+- An accepted booking takes its own slots, which were free, and changes no other slot, nor the day's resource or cap. The day remembers its half-day flag. A refused one changes nothing.
 - Once a booking is accepted, the day's booked slots don't exceed its cap.
 - An accepted booking has time for the journey from the booking before it that day, and to the one after it, even if the day is short of time elsewhere.
 - If a day left time for every journey, it still does after `clash_book`. For `clash_unbook`, that's only tested, and only holds if the table has the quickest times.
-- An accepted booking keeps all of its slots through any other bookings and cancellations. Its own cancellation then succeeds, and an immediate repeat gives `not_booked`.
-- A day holds the bookings that it accepted and that haven't been cancelled, and no call adds or drops any other. No two of them share a slot.
+- `clash_try_move` and `clash_move` give the same answer, which is the one that's listed under Moving, and the same as the slot-by-slot one in plain.stet. A try changes nothing.
+- A refused move changes neither day. An accepted one frees the old place and takes the new one, with the booking's id and half-day flag. Every other booking on both days keeps its slots, building, id and flag.
+- After a move, the day that it landed on is within its cap, the booking has time for both of its journeys, and a half day still has at least 48 slots.
+- If either day left time for every journey, it still does after `clash_move`, whatever times the table has.
+- An accepted booking keeps all of its slots, its building and its half-day flag through any other bookings, moves and cancellations. Its own cancellation then succeeds, and an immediate repeat gives `not_booked`.
+- A day holds the bookings that were booked or moved into it and that haven't been cancelled or moved away, and no call adds or drops any other. No two of them share a slot.
 - `clash_unbook` succeeds exactly when the request is for the day's resource and the day holds a booking with that id, start and length. It then frees that booking's slots and no others. Otherwise it changes nothing, and gives the first reason that applies.
 - If a day is filled in with only its slots and buildings, no calls ever free those slots.
 - No call allocates, frees, panics or loops forever.
@@ -174,18 +182,18 @@ For every day, booking and travel table:
 rules.stet defines the terms that those proofs use, and proved.stet has the ones about a series of calls. They're about the Stet source, and stop where C begins. C has to pass valid pointers and the travel table's true size, and leave its arguments unchanged during a call.
 
 ## What's checked at run time
-- The header aborts the program if the booking or the travel table overlaps the day that's being changed, or if the table's size is 2^48 or more. It goes by the size that C gives, which counts entries. So if you give it in bytes, `clash_check` answers `bad_travel_table`, but `clash_book` may abort.
-- `clash_book` tests again that an accepted booking is inside the day. That's proved never to fail.
+- The header aborts the program if another argument overlaps a day that's being changed, or if the size of the table or of the other day's slice is 2^48 or more. It goes by the size that C gives, which counts entries. So if you give it in bytes, `clash_check` answers `bad_travel_table`, but `clash_book` and `clash_move` may abort.
+- `clash_book` and `clash_move` test again that an accepted booking is inside the day. That's proved never to fail.
 
 ## What's only tested
 `stet test --scripts` builds a release, and runs the callers in hosts/c/ on it. They test:
-- The machine code. All three calls are compared with a slot-by-slot model in C, on a million generated requests and on every range of an empty day and a full one. A long run of bookings and cancellations is compared with a plain list, and the campus load with a checksum.
-- The way to load saved bookings that's shown above.
+- The machine code. All five calls are compared with a slot-by-slot model in C, on a million generated requests and on every range of an empty day and a full one. Long runs of bookings and cancellations, and of moves among three days, are compared with plain lists, and the campus load with a checksum.
+- The drag and the way to load saved bookings that are shown above.
 - The struct layout as C sees it, and the largest travel table, if the machine can map 8 GB.
 - That several threads can check one day at once.
-- That the header says all three calls finish, with no panic or heap use, and that the archive imports no allocator.
+- That the header says all five calls finish, with no panic or heap use, and that the archive imports no allocator.
 
-That an id never changes an answer is tested in Stet, on generated days.
+That an id never changes the answer to a check or a booking is tested in Stet, on generated days.
 
 On x86-64 the callers run twice: on the version that the machine picks, and with the version for older processors forced. test/versions.sh checks that this reaches both, and says that it was skipped on a machine without AVX2 or valgrind. Nothing is run on a real older processor, or for any architecture but the machine's own.
 

@@ -196,6 +196,7 @@ fn low_bits(count: Int) -> u32 {
   (u32(1) << count) - 1
 }
 
+// A bitmap has no spare bits, so it doesn't matter how its slots came to be set.
 pub proof fn same_slots_are_equal(one: Bitmap, other: Bitmap) {
   require every slot in 0..slots_per_day { has_slot(one, slot) == has_slot(other, slot) }
   claim one == other
