@@ -179,10 +179,10 @@ For every day, booking and travel table:
 - If a day is filled in with only its slots and buildings, no calls ever free those slots.
 - No call allocates, frees, panics or loops forever.
 
-rules.stet defines the terms that those proofs use, and proved.stet has the ones about a series of calls. They're about the Stet source, and stop where C begins. C has to pass valid pointers and the travel table's true size, and leave its arguments unchanged during a call.
+rules.stet defines the terms that those proofs use, and proved.stet has the ones about a series of calls. They're about the Stet source, and stop where C begins. C has to pass valid pointers and the true sizes of the travel table and the other day's slice, and leave its arguments unchanged during a call.
 
 ## What's checked at run time
-- The header aborts the program if another argument overlaps a day that's being changed, or if the size of the table or of the other day's slice is 2^48 or more. It goes by the size that C gives, which counts entries. So if you give it in bytes, `clash_check` answers `bad_travel_table`, but `clash_book` and `clash_move` may abort.
+- The header aborts the program if another argument overlaps a day that's being changed, or if the table's size is 2^48 or more. It goes by the size that C gives, which counts entries. So if you give it in bytes, `clash_check` answers `bad_travel_table`, but `clash_book` and `clash_move` may abort.
 - `clash_book` and `clash_move` test again that an accepted booking is inside the day. That's proved never to fail.
 
 ## What's only tested
