@@ -1,25 +1,28 @@
 # Notes
 
 ## Open questions
-- A move would leave its two old neighbours next to each other, and both are in the same building, which isn't in the table. Is that `unknown_neighbour_building`? It is for now, since the ticket says "either's building", and a check refuses any neighbour that it doesn't know. They'd need no journey, so accepting the move would be safe too.
+- May a half day be split into a part of fewer than 48 slots? The ticket lists no such refusal, but it says that both parts are what the booking was, so they're half days, and rule 2 forbids a short one. For now that split is refused as `too_short_for_half_day`, so a half day needs at least 96 slots to be split. The other choice is to let a short part become an ordinary booking, which would let anyone get under the minimum by splitting and then cancelling a part.
 
 ## Rules that must always hold
 1. No slot is booked twice, and accepting a booking never disturbs another.
-2. A half-day booking of fewer than 48 slots is refused.
+2. A half-day booking of fewer than 48 slots is refused, and so is a move or a split that would make one.
 3. An accepted booking leaves time to travel from the booking before it that day, and to the one after it.
 4. Once a booking is accepted, the resource's booked slots don't exceed its daily cap.
 5. A booking that breaks no rule is accepted. One that does is told the first conflict, and the slot where it begins.
 6. The word-at-a-time scan gives the same conflict and slot as checking slot by slot.
 7. Dragging a booking anywhere, even off the day, never crashes or hangs the calendar, and never touches the heap.
 8. A cancellation frees one whole booking, the one that it names, or changes nothing. It never frees a slot that another booking holds.
-9. A booking that was accepted can be cancelled once, whatever else has been booked, moved or cancelled since. After a move it's named by its new resource, start and length.
+9. A booking that was accepted can be cancelled once, whatever else has been booked, moved, split or cancelled since. After a move it's named by its new resource, start and length. After a split it's two bookings, as rule 14 says.
 10. A move happens whole or not at all. Afterwards the booking is in exactly one place, with its id and its half-day flag, and no other booking has been disturbed.
 11. If both days had time for every journey before a move, they still do after it.
 12. Trying a move gives the answer that making it would give, and changes nothing.
+13. A split happens whole or not at all. Either way, the same slots are booked in the same buildings, and no other booking has been disturbed.
+14. After a split, each part can be cancelled once without freeing the other, and the old name gives `not_booked`.
 
 ## Other rules
 - The first conflict goes by the order of kinds in SPEC.md, and not by the earliest slot. `strands_neighbours` comes last, and is the only one whose slot isn't the proposed booking's own.
 - A cancellation is never refused for travel or for the cap, since the meeting is off either way.
+- A split is never refused for travel or for the cap, since it takes no new slot and adds no journey.
 - A day stands alone, and travel across midnight isn't checked.
 - A half-day booking may start at any slot, and may be longer than 48 slots.
 - A booking's neighbours are the nearest booked slots before and after it. Bookings further off aren't compared with it.
@@ -28,4 +31,5 @@
 - A request that's invalid in several ways is given the first of these reasons: wrong resource, bad slot range, bad travel table, unknown building, unknown neighbour's building. `unbook` has the first two, and then `not_booked`.
 - A day whose cap was lowered below what's booked takes nothing more, and the conflict is at the booking's first slot. One of its bookings can only be moved or shortened on that day if that brings the day within its cap. It can still move to another day.
 - A move is refused for stranding its old neighbours even if the day was already short of time. One that leaves the booking where it is gets the same tests as any other.
-- If a caller frees any of a booking's slots by hand, the day no longer holds that booking. Cancelling or moving it gives `not_booked`, and the rest of its slots stay booked.
+- Two old neighbours that a move would leave next to each other give `unknown_neighbour_building` even if they're in one building, when that isn't in the table.
+- If a caller frees any of a booking's slots by hand, the day no longer holds that booking. Cancelling, moving or splitting it gives `not_booked`, and the rest of its slots stay booked.
