@@ -1,5 +1,6 @@
+import ./clash { book }
 import ./schedule {
-  Answer, Booking, BookingId, Building, ConflictKind, Conflict, Day, Slot, TravelTable,
+  Answer, Booking, BookingId, Building, ConflictKind, Conflict, Day, Place, Slot, TravelTable,
 }
 
 pub const projector = 7
@@ -40,3 +41,31 @@ pub fn day_with(bookings: [Booking], daily_cap: u16 = 288) -> Day {
 }
 
 pub fn conflict(kind: ConflictKind, slot: Slot) -> Answer { :conflict(Conflict { kind, slot }) }
+
+const three_buildings_slots: [u16; 9] = [
+  0, 3, 12,
+  4, 0, 1,
+  12, 1, 0,
+]
+
+pub fn three_buildings() -> TravelTable {
+  TravelTable { building_count: 3, slots: three_buildings_slots }
+}
+
+pub fn place(start: Int, length: Int, building: Building = 0, resource: Int = projector) -> Place {
+  Place { resource, building, start, length }
+}
+
+// Loads the bookings as README.md says, so the day may be over its cap or short of time.
+pub fn loaded(bookings: [Booking], daily_cap: u16 = 288) -> Day {
+  no_travel = TravelTable { building_count: 4, slots: [0; 16] }
+  var day = day_with([])
+  for booking in bookings { expect book(edit day, booking, no_travel) == :no_conflict }
+  Day { ..day, daily_cap }
+}
+
+pub fn accept(edit day: Day, bookings: [Booking]) {
+  for booking in bookings {
+    expect book(edit day, booking, three_buildings()) == :no_conflict
+  }
+}

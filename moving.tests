@@ -1,35 +1,10 @@
 import ./clash { book, check, move, try_move, unbook }
-import ./helpers { booking_in, campus, conflict, day_with, half_day_in, numbered, projector }
+import ./helpers {
+  accept, booking_in, campus, conflict, day_with, half_day_in, loaded, numbered, place, projector,
+  three_buildings,
+}
 import ./plain
 import ./schedule { Answer, Booking, Building, Day, Place, Slot, TravelTable }
-
-const three_buildings_slots: [u16; 9] = [
-  0, 3, 12,
-  4, 0, 1,
-  12, 1, 0,
-]
-
-fn three_buildings() -> TravelTable {
-  TravelTable { building_count: 3, slots: three_buildings_slots }
-}
-
-fn place(start: Int, length: Int, building: Building = 0, resource: Int = projector) -> Place {
-  Place { resource, building, start, length }
-}
-
-// Loads the bookings as README.md says, so the day may be over its cap or short of time.
-fn loaded(bookings: [Booking], daily_cap: u16 = 288) -> Day {
-  no_travel = TravelTable { building_count: 4, slots: [0; 16] }
-  var day = day_with([])
-  for booking in bookings { expect book(edit day, booking, no_travel) == :no_conflict }
-  Day { ..day, daily_cap }
-}
-
-fn accept(edit day: Day, bookings: [Booking]) {
-  for booking in bookings {
-    expect book(edit day, booking, three_buildings()) == :no_conflict
-  }
-}
 
 // Tries the move and then makes it. The answers have to agree, and a refusal has to change nothing.
 fn drop(
