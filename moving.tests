@@ -203,6 +203,16 @@ test "neighbours in one building need no time, but it has to be in the table" {
     == :invalid(:unknown_neighbour_building)
 }
 
+test "a stop can't leave for another day if its neighbours share a building that's unknown" {
+  two_buildings = TravelTable { building_count: 2, slots: [0, 3, 4, 0] }
+  (stop, to) = (numbered(2, 111, 2, 1), place(111, 2, 1, resource: 8))
+  var day = day_with([]), other = [Day { resource: 8, daily_cap: 288 }]
+  accept(edit day, [numbered(1, 100, 10, 2), stop, numbered(3, 114, 10, 2)])
+  expect drop(edit day, stop, edit other, to, two_buildings)
+    == :invalid(:unknown_neighbour_building)
+  expect drop(edit day, stop, edit other, to) == :no_conflict
+}
+
 test "a booking at either end of the day has one neighbour, whose building doesn't matter" {
   booking = numbered(1, each(0, 280), 8)
   day = loaded([booking, numbered(2, 100, 1, 3)])
