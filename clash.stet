@@ -9,8 +9,8 @@ import ./bitmap
 import ./plain
 import ./rules
 import ./schedule {
-  Answer, Bitmap, Booking, Building, Conflict, ConflictKind, Day, Place, Problem, Slot, TravelTable,
-  half_day_slots, slots_per_day,
+  Answer, Bitmap, Booking, BookingId, Building, Conflict, ConflictKind, Day, Place, Problem, Slot,
+  TravelTable, half_day_slots, slots_per_day,
 }
 
 // Returns the booking's first conflict, and the slot where it begins. It changes nothing, so call
@@ -274,6 +274,32 @@ export fn move(
     proof rules.moving_keeps_travelable(old day, booking, none, day, travel)
   }
 
+  :no_conflict
+}
+
+// Splits one of the day's bookings in two, or else says why not and leaves the day as it was.
+// `booking` names it, as it does for `unbook`. The first part keeps its id, and the second begins
+// at slot `at` and has `second_id`. The parts of a half day are half days, so each needs 48 slots.
+export fn split(edit day: Day, booking: Booking, at: Int, second_id: BookingId) -> Answer {
+  claim never allocates
+  claim never frees
+
+  if naming_problem(day, booking) is some(problem) { return :invalid(problem) }
+  (start, end) = (booking.start, booking.start + booking.length)
+  if not (start < at < end) { return :invalid(:bad_slot_range) }
+
+  is_half_day = bitmap.is_set(day.half_days, start)
+  if is_half_day {
+    if at < start + half_day_slots { return conflict_at(:too_short_for_half_day, start) }
+    if end < at + half_day_slots { return conflict_at(:too_short_for_half_day, at) }
+  }
+
+  bitmap.set_range(edit day.last_slots, at - 1, at, true)
+  bitmap.set_range(edit day.first_slots, at, at + 1, true)
+  day.ids[at] = second_id
+
+  // An earlier booking that began at this slot may have left its flag behind.
+  bitmap.set_range(edit day.half_days, at, at + 1, is_half_day)
   :no_conflict
 }
 

@@ -120,7 +120,7 @@ spec fn has_problem(day: Day, booking: Booking, travel: TravelTable, problem: Pr
       (is_previous(day.booked, slot, booking.start) or is_next(day.booked, slot, end_of(booking)))
         and day.buildings[slot] >= count
     }
-    // Only a cancellation or a move can have this one.
+    // Only a cancellation, a move or a split can have this one.
     :not_booked => false
   }
 }

@@ -34,8 +34,8 @@ pub data Day {
   // Where the resource is during each booked slot. A free slot's entry is ignored.
   buildings: [Building; slots_per_day] = [0; slots_per_day],
 
-  // The first slot and the last of each booking that `book` accepted. Leave these clear in a day
-  // that you fill in by hand, whose slots then belong to no booking.
+  // The first slot and the last of each booking that the day holds. Leave these clear in a day that
+  // you fill in by hand, whose slots then belong to no booking.
   first_slots: Bitmap = [0; words_per_day],
   last_slots: Bitmap = [0; words_per_day],
 
@@ -76,13 +76,14 @@ pub type ConflictKind =
 // strands_neighbours, whose slot is the later neighbour's first, on the day that's being left.
 pub data Conflict { kind: ConflictKind, slot: Slot }
 
-// Why a request couldn't be checked, or a booking couldn't be cancelled or moved. If it has
+// Why a request couldn't be checked, or a booking couldn't be cancelled, moved or split. If it has
 // several problems, the first in this order is reported. The first four come before any conflict.
-// A move reports any problem with the booking that it names before any with the new place.
+// A move or a split reports any problem with the booking that it names before any other.
 pub type Problem =
   // The booking is for one resource, and the day is another's.
   | wrong_resource
-  // The length is less than one slot, or the slots aren't all inside the day.
+  // The length is less than one slot, or the slots aren't all inside the day. For a split, it's
+  // also a slot that's outside the booking, or that would leave a part with no slots.
   | bad_slot_range
   // The table doesn't have building_count * building_count entries.
   | bad_travel_table
@@ -91,8 +92,8 @@ pub type Problem =
   // A neighbouring booking's building isn't in the table. This is found when travel is checked,
   // which is after overlap and too_short_for_half_day. A move looks at its old neighbours last.
   | unknown_neighbour_building
-  // The day holds no booking with this id, start and length. Only a cancellation or a move gets
-  // this.
+  // The day holds no booking with this id, start and length. Only a cancellation, a move or a
+  // split gets this.
   | not_booked
 
 pub type Answer = no_conflict | conflict(Conflict) | invalid(Problem)
