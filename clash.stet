@@ -281,6 +281,27 @@ export fn move(
 // `booking` names it, as it does for `unbook`. The first part keeps its id, and the second begins
 // at slot `at` and has `second_id`. The parts of a half day are half days, so each needs 48 slots.
 export fn split(edit day: Day, booking: Booking, at: Int, second_id: BookingId) -> Answer {
+  claim rules.is_right_for_split(old day, booking, at, result)
+  claim if result is :no_conflict {
+    rules.is_split(old day, booking, at, second_id, day)
+  } else {
+    day == old day
+  }
+
+  // No slot is taken, freed or put in another building, so the day's journeys are as they were.
+  claim day == Day {
+    ..old day,
+    first_slots: day.first_slots,
+    last_slots: day.last_slots,
+    ids: day.ids,
+    half_days: day.half_days,
+  }
+
+  // This judges the day that's left, and not the tests that the split passed.
+  claim every other: Booking {
+    if rules.holds_short_half_day(day, other) { rules.holds_short_half_day(old day, other) }
+  }
+
   claim never allocates
   claim never frees
 
@@ -300,6 +321,7 @@ export fn split(edit day: Day, booking: Booking, at: Int, second_id: BookingId) 
 
   // An earlier booking that began at this slot may have left its flag behind.
   bitmap.set_range(edit day.half_days, at, at + 1, is_half_day)
+  proof rules.differ_by_one_split(old day, booking, at, second_id, day)
   :no_conflict
 }
 

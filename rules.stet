@@ -1,7 +1,9 @@
 // The terms that the claims use, taken from SPEC.md. None of this is built, and it calls none of
 // the code that it judges.
 
-import ./schedule { Answer, Bitmap, Booking, Building, Conflict, Day, Place, Problem, TravelTable }
+import ./schedule {
+  Answer, Bitmap, Booking, BookingId, Building, Conflict, Day, Place, Problem, TravelTable,
+}
 
 pub spec fn has_slot(booked: Bitmap, slot: Int) -> Bool {
   0 <= slot < 288 and has_bit32(booked[slot / 32], slot % 32)
@@ -329,6 +331,52 @@ spec fn has_changed_slots(before: Day, gone: Booking?, added: Booking?, after: D
     }
 }
 
+// The first reason to refuse a split, or no_conflict if there's none.
+pub spec fn is_right_for_split(day: Day, booking: Booking, at: Int, answer: Answer) -> Bool {
+  (first_length, second_length) = (at - booking.start, end_of(booking) - at)
+  if booking.resource != day.resource or not holds(day, booking) {
+    answer == :invalid(why_not_held(day, booking))
+  } else if first_length < 1 or second_length < 1 {
+    answer is :invalid(:bad_slot_range)
+  } else if has_slot(day.half_days, booking.start) and min(first_length, second_length) < 48 {
+    answer is :conflict(found)
+      and found.kind is :too_short_for_half_day
+      and found.slot == if first_length < 48 { booking.start } else { at }
+  } else {
+    answer is :no_conflict
+  }
+}
+
+// `other` names one of the two parts that a split makes of the booking.
+spec fn is_part(other: Booking, booking: Booking, at: Int, second_id: BookingId) -> Bool {
+  (other.id == booking.id and other.start == booking.start and end_of(other) == at)
+    or (other.id == second_id and other.start == at and end_of(other) == end_of(booking))
+}
+
+// `after` is `before` with two parts in place of the booking, each with its half-day flag. Every
+// other booking keeps its slots, its id and its flag.
+pub spec fn is_split(
+  before: Day,
+  booking: Booking,
+  at: Int,
+  second_id: BookingId,
+  after: Day,
+) -> Bool {
+  (every other: Booking {
+    holds(after, other)
+      == ((holds(before, other) and not is_named_alike(other, booking))
+        or is_part(other, booking, at, second_id))
+  })
+    and every slot in 0..288 {
+      has_slot(after.half_days, slot)
+        == has_slot(before.half_days, if slot == at { booking.start } else { slot })
+    }
+}
+
+pub spec fn holds_short_half_day(day: Day, booking: Booking) -> Bool {
+  holds(day, booking) and has_slot(day.half_days, booking.start) and booking.length < 48
+}
+
 // Outside the booking's slots, the two days have the same bookings in the same places.
 spec fn is_same_elsewhere(before: Day, booking: Booking, after: Day) -> Bool {
   every slot in 0..288 {
@@ -348,6 +396,31 @@ pub proof fn differ_by_one_booking(without: Day, booking: Booking, holder: Day) 
   require is_same_elsewhere(without, booking, holder)
   claim every other: Booking {
     holds(holder, other) == (holds(without, other) or is_named_alike(other, booking))
+  }
+}
+
+// One day holds the booking, and the other holds its two parts. They differ in no other booking.
+pub proof fn differ_by_one_split(
+  before: Day,
+  booking: Booking,
+  at: Int,
+  second_id: BookingId,
+  after: Day,
+) {
+  require holds(before, booking), booking.start < at < end_of(booking)
+  require holds(after, Booking { ..booking, length: at - booking.start })
+  require holds(after, Booking {
+    ..booking,
+    id: second_id,
+    start: at,
+    length: end_of(booking) - at,
+  })
+
+  require is_same_elsewhere(before, booking, after)
+  claim every other: Booking {
+    holds(after, other)
+      == ((holds(before, other) and not is_named_alike(other, booking))
+        or is_part(other, booking, at, second_id))
   }
 }
 
