@@ -2,9 +2,9 @@
 
 must be proved
 
-import ./clash { book, move, unbook }
+import ./clash { book, move, split, unbook }
 import ./rules { covers, has_slot, holds, is_named_alike }
-import ./schedule { Bitmap, Booking, Building, Day, Place, TravelTable, slots_per_day }
+import ./schedule { Bitmap, Booking, BookingId, Building, Day, Place, TravelTable, slots_per_day }
 
 pub type Request =
   | book(Booking)
@@ -12,9 +12,10 @@ pub type Request =
   | move_within(Booking, Place)
   | move_out_to(Day, Booking, Place)
   | move_in_from(Day, Booking, Place)
+  | split(Booking, Int, BookingId)
 
 // An accepted booking keeps all of its slots, its building and its half-day flag, whatever else is
-// booked, moved or cancelled. Then its own cancellation succeeds, and a repeat of that is refused.
+// booked, moved, split or cancelled. Then its own cancellation succeeds, and a repeat is refused.
 pub fn a_booking_stays_until_cancelled(
   edit day: Day,
   booking: Booking,
@@ -37,10 +38,38 @@ pub fn a_booking_stays_until_cancelled(
   proof_only(was_intact and first is none and second is some(:not_booked))
 }
 
-// The request would cancel or move this booking of the day's.
+// After a split, the old name is refused. Either part can then be cancelled first, which frees just
+// its own slots. The other can still be cancelled, and neither can be twice.
+pub fn each_part_is_cancelled_once(
+  edit day: Day,
+  booking: Booking,
+  at: Int,
+  second_id: BookingId,
+  is_in_order: Bool,
+) -> ProofOnly<Bool> {
+  claim result
+
+  if split(edit day, booking, at, second_id) is not :no_conflict { return proof_only(true) }
+  first = Booking { ..booking, length: at - booking.start }
+  second = Booking { ..booking, id: second_id, start: at, length: booking.length - first.length }
+  (one, other) = if is_in_order { (first, second) } else { (second, first) }
+
+  if unbook(edit day, booking) is not some(:not_booked) { return proof_only(false) }
+  if unbook(edit day, one) is not none { return proof_only(false) }
+  spec freed_just_one = every slot in 0..slots_per_day {
+    has_slot(day.booked, slot) == (has_slot(old day.booked, slot) and not covers(one, slot))
+  }
+
+  if unbook(edit day, one) is not some(:not_booked) { return proof_only(false) }
+  if unbook(edit day, other) is not none { return proof_only(false) }
+  repeated = unbook(edit day, other)
+  proof_only(freed_just_one and repeated is some(:not_booked))
+}
+
+// The request would cancel, move or split this booking of the day's.
 spec fn names(request: Request, booking: Booking) -> Bool {
   match request {
-    :cancel(named) | :move_within(named, _) | :move_out_to(_, named, _) =>
+    :cancel(named) | :move_within(named, _) | :move_out_to(_, named, _) | :split(named, _, _) =>
       is_named_alike(named, booking)
     :book(_) | :move_in_from(_, _, _) => false
   }
@@ -106,5 +135,6 @@ fn carry_out(edit day: Day, request: Request, travel: TravelTable) {
       _ = move(edit source, booking, edit this_day, to, travel)
       day = this_day[0]
     }
+    :split(booking, at, second_id) => { _ = split(edit day, booking, at, second_id) }
   }
 }
