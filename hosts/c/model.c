@@ -95,17 +95,26 @@ static clash_Day day_of(const Diary *diary) {
   return day;
 }
 
+// Sets `at` to where the diary has the booking that's named, or else answers why it hasn't.
+static clash_Answer model_find(const Diary *diary, const clash_Booking *named, int *at) {
+  int start = named->start, end = start + named->length;
+  if (named->resource != diary->resource) return invalid(clash_Problem_wrong_resource);
+  if (start < 0 || end <= start || end > slot_count) return invalid(clash_Problem_bad_slot_range);
+  for (*at = 0; *at < diary->count; ++*at) {
+    const clash_Booking *held = &diary->held[*at];
+    if (held->id == named->id && held->start == start && held->length == named->length) {
+      return (clash_Answer){.kind = clash_Answer_no_conflict};
+    }
+  }
+  return invalid(clash_Problem_not_booked);
+}
+
 // Judges by the lists, and moves the booking if it may. `landing` is `home` for a move within a day.
 static clash_Answer model_move(Diary *home, const clash_Booking *named, Diary *landing,
                                const clash_Place *to, const clash_TravelTable *travel) {
-  int start = named->start, end = start + named->length, at = 0;
-  if (named->resource != home->resource) return invalid(clash_Problem_wrong_resource);
-  if (start < 0 || end <= start || end > slot_count) return invalid(clash_Problem_bad_slot_range);
-  while (at < home->count && (home->held[at].id != named->id || home->held[at].start != start ||
-                              home->held[at].length != named->length)) {
-    at++;
-  }
-  if (at == home->count) return invalid(clash_Problem_not_booked);
+  int start = named->start, at;
+  clash_Answer answer = model_find(home, named, &at);
+  if (answer.kind != clash_Answer_no_conflict) return answer;
 
   Diary rest = *home;
   rest.held[at] = rest.held[--rest.count];
@@ -113,7 +122,7 @@ static clash_Answer model_move(Diary *home, const clash_Booking *named, Diary *l
   moved.resource = to->resource, moved.building = to->building;
   moved.start = to->start, moved.length = to->length;
   clash_Day day = day_of(landing == home ? &rest : landing);
-  clash_Answer answer = model_check(&day, &moved, travel);
+  answer = model_check(&day, &moved, travel);
   if (answer.kind != clash_Answer_no_conflict) return answer;
 
   const clash_Booking *earlier = NULL, *later = NULL;
@@ -133,6 +142,27 @@ static clash_Answer model_move(Diary *home, const clash_Booking *named, Diary *l
 
   *home = rest;
   landing->held[landing->count++] = moved;
+  return answer;
+}
+
+// Judges by the list, and splits the booking if it may.
+static clash_Answer model_split(Diary *diary, const clash_Booking *named, int slot, uint32_t second_id) {
+  int at;
+  clash_Answer answer = model_find(diary, named, &at);
+  if (answer.kind != clash_Answer_no_conflict) return answer;
+
+  clash_Booking parts[] = {diary->held[at], diary->held[at]};
+  parts[0].length = slot - parts[0].start;
+  parts[1].id = second_id, parts[1].start = slot, parts[1].length -= parts[0].length;
+  if (parts[0].length < 1 || parts[1].length < 1) return invalid(clash_Problem_bad_slot_range);
+  for (int i = 0; i < 2; i++) {
+    if (parts[i].is_half_day && parts[i].length < 48) {
+      return conflict(clash_ConflictKind_too_short_for_half_day, parts[i].start);
+    }
+  }
+
+  diary->held[at] = parts[0];
+  diary->held[diary->count++] = parts[1];
   return answer;
 }
 
@@ -349,11 +379,9 @@ static clash_Day any_loaded_day(uint64_t *seed, int resource, Diary *diary) {
   return day;
 }
 
-// Tries and makes one move among the days, and often names a booking or a place that's nearly right.
-static void compare_any_move(clash_Day *days, Diary *diaries, int day_count, uint64_t *seed, Tally *tally) {
-  int home = below(seed, day_count), over = below(seed, 2) ? home : below(seed, day_count);
-  if (diaries[home].count == 0) return;
-  clash_Booking named = diaries[home].held[below(seed, diaries[home].count)];
+// Names one of the diary's bookings, or now and then gets that nearly right.
+static clash_Booking any_name(const Diary *diary, uint64_t *seed) {
+  clash_Booking named = diary->held[below(seed, diary->count)];
   named.is_half_day = below(seed, 2);
   switch (below(seed, 24)) {
     case 0: named.resource++; break;
@@ -362,6 +390,14 @@ static void compare_any_move(clash_Day *days, Diary *diaries, int day_count, uin
     case 3: named.length++; break;
     case 4: named.start++, named.length--; break;
   }
+  return named;
+}
+
+// Tries and makes one move among the days, and often names a booking or a place that's nearly right.
+static void compare_any_move(clash_Day *days, Diary *diaries, int day_count, uint64_t *seed, Tally *tally) {
+  int home = below(seed, day_count), over = below(seed, 2) ? home : below(seed, day_count);
+  if (diaries[home].count == 0) return;
+  clash_Booking named = any_name(&diaries[home], seed);
 
   clash_Place to = {.resource = days[over].resource + (below(seed, 32) == 0)};
   to.building = below(seed, 2) ? named.building : any_building(seed);
@@ -400,6 +436,56 @@ static void test_moves_agree_with_lists_of_bookings(void) {
   assert(tally.accepted > 10000);
   for (int kind = 0; kind <= conflict_count; kind++) assert(tally.conflicts[kind] > 1000);
   for (int problem = 0; problem <= problem_count; problem++) assert(tally.problems[problem] > 1000);
+}
+
+// Splits a booking at a slot that's inside it or nearly so.
+static void compare_any_split(clash_Day *day, Diary *diary, uint64_t *seed, Tally *tally) {
+  if (diary->count == 0) return;
+  clash_Booking named = any_name(diary, seed);
+  named.building = any_building(seed);
+  int slot = named.start - 1 + below(seed, named.length + 3);
+  uint32_t second_id = below(seed, 3);
+
+  clash_Day before = *day;
+  clash_Answer answer = model_split(diary, &named, slot, second_id);
+  count_answer(tally, answer);
+  assert(is_same_answer(clash_split(day, &named, slot, second_id), answer));
+  if (answer.kind == clash_Answer_no_conflict) {
+    assert_agrees(day, diary);
+    assert(clash_unbook(day, &named).is_some);
+  } else {
+    assert(is_same_day(day, &before));
+  }
+}
+
+// The third day starts with a half day that's long enough to split. The moves leave old ids and
+// flags behind in slots where a second part may later begin.
+static void test_splits_among_moves_agree_with_lists_of_bookings(void) {
+  enum { day_count = 3 };
+  uint64_t seed = 1;
+  Tally splits = {0}, moves = {0};
+  for (int round = 0; round < 4000; round++) {
+    clash_Day days[day_count];
+    Diary diaries[day_count];
+    for (int i = 0; i < 2; i++) days[i] = any_loaded_day(&seed, 7, &diaries[i]);
+    clash_Booking half_day = {.resource = 8, .building = 1, .start = below(&seed, 100), .is_half_day = true};
+    half_day.length = 94 + below(&seed, 90);
+    days[2] = (clash_Day){.resource = 8, .daily_cap = slot_count};
+    diaries[2] = (Diary){.held = {half_day}, .count = 1, .resource = 8, .daily_cap = slot_count};
+    assert(clash_book(&days[2], &half_day, &campus).kind == clash_Answer_no_conflict);
+
+    for (int step = 0; step < 50; step++) {
+      compare_any_move(days, diaries, day_count, &seed, &moves);
+      int i = below(&seed, day_count);
+      compare_any_split(&days[i], &diaries[i], &seed, &splits);
+    }
+  }
+
+  assert(splits.accepted > 10000 && moves.accepted > 10000);
+  assert(splits.conflicts[clash_ConflictKind_too_short_for_half_day] > 1000);
+  assert(splits.problems[clash_Problem_wrong_resource] > 1000);
+  assert(splits.problems[clash_Problem_bad_slot_range] > 1000);
+  assert(splits.problems[clash_Problem_not_booked] > 1000);
 }
 
 // Long ranges are compiled to vector code, some of which only runs for most of a day.
@@ -449,6 +535,7 @@ int main(void) {
   test_generated_days();
   test_a_day_agrees_with_a_list_of_its_bookings();
   test_moves_agree_with_lists_of_bookings();
+  test_splits_among_moves_agree_with_lists_of_bookings();
   test_every_range_of_an_empty_day_and_a_full_one();
   test_threads_share_a_day_and_a_table_without_a_lock();
 }

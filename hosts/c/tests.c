@@ -8,7 +8,7 @@
 
 #if !defined clash_stet_finishes_check || !defined clash_stet_finishes_book || \
     !defined clash_stet_finishes_unbook || !defined clash_stet_finishes_try_move || \
-    !defined clash_stet_finishes_move
+    !defined clash_stet_finishes_move || !defined clash_stet_finishes_split
 #error "The header doesn't say that every call finishes. For some, only a release's header does."
 #endif
 
@@ -74,7 +74,7 @@ static void test_a_day_holds_a_booking_in_every_slot(void) {
   assert(!memcmp(&copy.booked, &empty.booked, sizeof copy.booked));
 }
 
-enum { building_count = 2 };
+enum { building_count = 3 };
 
 // This is README.md's way to load saved bookings.
 static bool load(clash_Day *day, const clash_Booking *saved, size_t count) {
@@ -138,6 +138,51 @@ static void test_a_loaded_half_day_stays_one(void) {
   assert(is_conflict(clash_move(&day, &named, same_day, &to, &travel), clash_ConflictKind_missing_travel_buffer, 141));
   to.start = 93;
   assert(clash_move(&day, &named, same_day, &to, &travel).kind == clash_Answer_no_conflict);
+}
+
+static void test_a_loaded_booking_splits_over_the_cap_and_short_of_time(void) {
+  const clash_Booking saved[] = {
+      {.resource = 7, .id = 1, .start = 100, .length = 20},
+      {.resource = 7, .id = 2, .building = 2, .start = 120, .length = 6},
+  };
+  clash_Day day = {.resource = 7, .daily_cap = 5}, expected = day;
+  assert(load(&day, saved, 2));
+  assert(clash_split(&day, &saved[0], 110, 3).kind == clash_Answer_no_conflict);
+
+  clash_Booking second = {.resource = 7, .id = 3, .start = 110, .length = 10};
+  assert(!clash_unbook(&day, &second).is_some);
+  assert(!clash_unbook(&day, &saved[1]).is_some);
+  for (int slot = 100; slot < 110; slot++) mark(&expected, slot, 0);
+  assert(!memcmp(&day.booked, &expected.booked, sizeof day.booked));
+}
+
+static void test_a_whole_day_splits_into_a_booking_in_every_slot(void) {
+  clash_Day day = {.daily_cap = 288}, empty = day;
+  clash_Booking rest = {.length = clash_slots_per_day, .id = UINT32_MAX};
+  assert(clash_book(&day, &rest, &campus).kind == clash_Answer_no_conflict);
+  for (int slot = 1; slot < clash_slots_per_day; slot++) {
+    assert(clash_split(&day, &rest, slot, UINT32_MAX - slot).kind == clash_Answer_no_conflict);
+    rest.id--, rest.start++, rest.length--;
+  }
+
+  for (int slot = 0; slot < clash_slots_per_day; slot++) {
+    clash_Booking part = {.start = slot, .length = 1, .id = UINT32_MAX - slot};
+    assert(!clash_unbook(&day, &part).is_some);
+  }
+  assert(!memcmp(&day.booked, &empty.booked, sizeof day.booked));
+}
+
+static void test_a_split_that_makes_no_sense_is_answered(void) {
+  clash_Day day = {.daily_cap = 288};
+  clash_Booking booking = {.length = clash_slots_per_day};
+  assert(clash_book(&day, &booking, &campus).kind == clash_Answer_no_conflict);
+
+  const int64_t extremes[] = {INT64_MIN, -1, 289, INT64_MAX};
+  for (int i = 0; i < 16; i++) {
+    clash_Booking named = {.start = extremes[i / 4], .length = extremes[i % 4]};
+    assert(is_invalid(clash_split(&day, &named, 100, 1), clash_Problem_bad_slot_range));
+    assert(is_invalid(clash_split(&day, &booking, extremes[i % 4], 1), clash_Problem_bad_slot_range));
+  }
 }
 
 static void test_a_move_that_makes_no_sense_is_answered(void) {
@@ -262,6 +307,9 @@ int main(void) {
   test_saved_bookings_load_over_the_cap_and_short_of_time();
   test_a_saved_half_day_that_is_too_short_is_refused();
   test_a_loaded_half_day_stays_one();
+  test_a_loaded_booking_splits_over_the_cap_and_short_of_time();
+  test_a_whole_day_splits_into_a_booking_in_every_slot();
+  test_a_split_that_makes_no_sense_is_answered();
   test_a_move_that_makes_no_sense_is_answered();
   test_nonsense_is_answered();
   test_the_largest_travel_table();
