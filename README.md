@@ -40,6 +40,7 @@ int main(void) {
 | `clash_unbook` | Frees the whole booking that has the same id, start and length, or else changes nothing and says why |
 | `clash_try_move` | Answers whether an existing booking can be moved or resized, and changes nothing |
 | `clash_move` | Gives the same answer, and makes the move if it's `no_conflict` |
+| `clash_split` | Splits a booking in two and answers `no_conflict`, or else changes nothing and says why |
 
 A day is a plain struct that you own, and you may fill it in yourself. It holds the building of each booked slot, which is how the check knows where the neighbours are. The library keeps no state, so threads only need a lock around a day that one of them changes.
 
@@ -122,6 +123,46 @@ The answer is the first of these that applies.
 2. Whatever stops a new booking in the new place, as if the old one were gone. Only the cap of the day that it lands on matters.
 3. `strands_neighbours`, if the booking would no longer be between the nearest booked slots before and after it, and the gap between those is shorter than the journey from one's building to the other's. Its slot is the later neighbour's first, **on the day that's being left**. If the two would meet and either's building isn't in the table, the answer is `unknown_neighbour_building`.
 
+## Splitting
+This splits a session, and then cancels each part. It's hosts/c/split.c.
+```c
+#include "clash.h"
+#include <stdio.h>
+
+static void show(bool has_worked) { puts(has_worked ? "done" : "refused"); }
+
+int main(void) {
+  const uint16_t times[] = {0};
+  clash_TravelTable travel = {.building_count = 1, .slots = {times, 1}};
+  clash_Day day = {.resource = 7, .daily_cap = 96};
+  clash_Booking session = {.resource = 7, .building = 0, .start = 108, .length = 24, .id = 1};
+  show(clash_book(&day, &session, &travel).kind == clash_Answer_no_conflict);  // done
+
+  // The second part begins at slot 120, and has id 2.
+  clash_Answer answer = clash_split(&day, &session, 120, 2);
+  show(answer.kind == clash_Answer_no_conflict);  // done
+  if (answer.kind != clash_Answer_no_conflict) return 1;
+
+  // From now on, each part is named by its own id, start and length.
+  clash_Booking first = session, second = session;
+  first.length = 120 - session.start;
+  second.id = 2;
+  second.start = 120;
+  second.length = session.length - first.length;
+
+  show(!clash_unbook(&day, &session).is_some);  // refused
+  show(!clash_unbook(&day, &second).is_some);   // done
+  show(!clash_unbook(&day, &first).is_some);    // done
+}
+```
+A split names a booking as a cancellation does, and gives the slot where the second part begins and an id for that part, which may be any id, even the same one. The first part keeps the booking's id. Both keep its building and its half-day flag, whatever the request says, and each can be moved, cancelled or split again.
+
+The answer is the first of these that applies.
+1. `invalid`, with the same reason, if cancelling the booking would be refused.
+2. `invalid` with `bad_slot_range`, if the slot is outside the booking or would leave a part with no slots.
+3. The conflict `too_short_for_half_day`, if the booking is a half day and a part would have fewer than 48 slots. Its slot is where the first such part begins. So **a half day needs at least 96 slots to be split.**
+4. `no_conflict`, even on a day that's over its cap or short of travel time.
+
 ## Cancelling
 You choose each booking's `id`, from 0 to 4,294,967,295. If you set none it's 0, which is an id like any other. Ids may repeat, and never change the answer to `clash_check` or `clash_book`.
 
@@ -130,9 +171,9 @@ You choose each booking's `id`, from 0 to 4,294,967,295. If you set none it's 0,
 **Two bookings with the same id, start and length can't be told apart.** If one is cancelled and the other takes its place, a repeat of that cancellation frees the second. So give different bookings different ids.
 
 ### Loading saved bookings
-Slots that you fill in by hand belong to no booking, so no cancellation or move frees them. Start such a day from all zeros, and set only `resource`, `daily_cap`, `booked` and `buildings`.
+Slots that you fill in by hand belong to no booking, so they can't be cancelled, moved or split. Start such a day from all zeros, and set only `resource`, `daily_cap`, `booked` and `buildings`.
 
-To load bookings so that they can be cancelled and moved, book each one, with its id and its half-day flag, into a day that doesn't have their slots marked. Lift the cap while you do, and use a table of zeros. They then load in any order, even if the day is now over its cap or short of travel time. Here `building_count` is a constant of yours, which has to cover every saved booking's building.
+To load bookings so that they can be cancelled, moved and split, book each one, with its id and its half-day flag, into a day that doesn't have their slots marked. Lift the cap while you do, and use a table of zeros. They then load in any order, even if the day is now over its cap or short of travel time. Here `building_count` is a constant of yours, which has to cover every saved booking's building.
 ```c
 static bool load(clash_Day *day, const clash_Booking *saved, size_t count) {
   static const uint16_t zeros[building_count * building_count] = {0};
@@ -150,7 +191,7 @@ static bool load(clash_Day *day, const clash_Booking *saved, size_t count) {
 ```
 That still refuses a booking that's invalid, one that overlaps another already loaded, and a half day of fewer than 48 slots.
 
-A day that was saved as the older struct of 1,848 bytes can be copied into a zeroed one. It has no half-day flags, so its bookings all move as ordinary ones unless you load them this way.
+A day that was saved as the older struct of 1,848 bytes can be copied into a zeroed one. It has no half-day flags, so its bookings all move and split as ordinary ones unless you load them this way.
 
 ## Speed
 hosts/c/campus.c is the load that it's tuned on: 2 million drags over the days of 2,000 resources, which make 400 million checks. Build it as you would the small caller. On a shared 2.1 GHz Xeon it takes about 5.5 s, of which about 2 s is the calendar's own work. Checks at scattered positions take two to three times as long as those that follow a pointer.

@@ -12,9 +12,15 @@ if [ "$imports" != "abort writev" ]; then
   exit 1
 fi
 
-# README.md shows the whole of drag.c, whose comments give what it prints.
-sed -n '/^## Moving/,/^```$/p' README.md | sed '1,/^```c$/d; $d' | diff hosts/c/drag.c -
-sed -n 's|.*show(.*  // ||p' hosts/c/drag.c | diff hosts/c/drag.expected -
+# check_shown HEADING PROGRAM checks that README.md shows the whole of PROGRAM.c under that heading,
+# and that its comments give what it prints.
+check_shown() {
+  sed -n "/^## $1/"',/^```$/p' README.md | sed '1,/^```c$/d; $d' | diff "hosts/c/$2.c" -
+  sed -n 's|.*show(.*  // ||p' "hosts/c/$2.c" | diff "hosts/c/$2.expected" -
+}
+
+check_shown Moving drag
+check_shown Splitting split
 
 # run_callers FOLDER [FILE.c] builds each caller in FOLDER, with FILE.c linked in, and runs it.
 run_callers() {
@@ -24,12 +30,12 @@ run_callers() {
   mkdir -p "$folder"
 
   # Callers link the archive alone, as README.md says, so don't add clash_rt.c here.
-  for program in calendar drag campus tests model; do
+  for program in calendar drag split campus tests model; do
     cc -O2 -Wall -Wextra -Werror -pthread -iquote dist/c "hosts/c/$program.c" "$@" dist/c/libclash.a \
       -o "$folder/$program"
   done
 
-  for program in calendar drag campus; do
+  for program in calendar drag split campus; do
     "$folder/$program" > "$folder/$program.txt"
     diff "hosts/c/$program.expected" "$folder/$program.txt"
   done

@@ -1,0 +1,5 @@
+done
+done
+refused
+done
+done
