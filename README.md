@@ -214,8 +214,11 @@ For every day, booking and travel table:
 - A refused move changes neither day. An accepted one frees the old place and takes the new one, with the booking's id and half-day flag. Every other booking on both days keeps its slots, building, id and flag.
 - After a move, the day that it landed on is within its cap, the booking has time for both of its journeys, and a half day still has at least 48 slots.
 - If either day left time for every journey, it still does after `clash_move`, whatever times the table has.
-- An accepted booking keeps all of its slots, its building and its half-day flag through any other bookings, moves and cancellations. Its own cancellation then succeeds, and an immediate repeat gives `not_booked`.
-- A day holds the bookings that were booked or moved into it and that haven't been cancelled or moved away, and no call adds or drops any other. No two of them share a slot.
+- `clash_split` gives the answer that's listed under Splitting. A refused split changes nothing. An accepted one puts the two parts in the booking's place, each with its half-day flag, and every other booking keeps its slots, id and flag.
+- A split never changes which slots are booked or their buildings, nor the day's resource or cap, and never makes a half day of fewer than 48 slots.
+- Straight after a split, cancelling by the old name gives `not_booked`. Each part can be cancelled once, in either order, without freeing the other.
+- An accepted booking keeps all of its slots, its building and its half-day flag while any others are booked, moved, split and cancelled. Its own cancellation then succeeds, and an immediate repeat gives `not_booked`.
+- A day holds the bookings that were booked, moved into it or made by a split, and that haven't been cancelled, moved away or split, and no call adds or drops any other. No two of them share a slot.
 - `clash_unbook` succeeds exactly when the request is for the day's resource and the day holds a booking with that id, start and length. It then frees that booking's slots and no others. Otherwise it changes nothing, and gives the first reason that applies.
 - If a day is filled in with only its slots and buildings, no calls ever free those slots.
 - No call allocates, frees, panics or loops forever.
@@ -228,11 +231,11 @@ rules.stet defines the terms that those proofs use, and proved.stet has the ones
 
 ## What's only tested
 `stet test --scripts` builds a release, and runs the callers in hosts/c/ on it. They test:
-- The machine code. All five calls are compared with a slot-by-slot model in C, on a million generated requests and on every range of an empty day and a full one. Long runs of bookings and cancellations, and of moves among three days, are compared with plain lists, and the campus load with a checksum.
-- The drag and the way to load saved bookings that are shown above.
+- The machine code. Every call but `clash_split` is compared with a slot-by-slot model in C, on a million generated requests and on every range of an empty day and a full one. Long runs of bookings and cancellations, and of moves and splits among three days, are compared with plain lists, and the campus load with a checksum.
+- The drag, the split and the way to load saved bookings that are shown above.
 - The struct layout as C sees it, and the largest travel table, if the machine can map 8 GB.
 - That several threads can check one day at once.
-- That the header says all five calls finish, with no panic or heap use, and that the archive imports no allocator.
+- That the header says all six calls finish, with no panic or heap use, and that the archive imports no allocator.
 
 That an id never changes the answer to a check or a booking is tested in Stet, on generated days.
 
