@@ -8,7 +8,7 @@ A booking clash checker for a room and equipment scheduling program in C. It che
 
 That runs a small caller, which drags a workshop across a day and prints each answer. out/clash.h documents every type.
 
-On x86-64 the library holds two versions of each function, and picks one as it loads: one for processors with AVX2, and one for older ones, which still need POPCNT.
+On x86-64 the library holds two versions of each function but `clash_split`, and picks one as it loads: one for processors with AVX2, and one for older ones, which still need POPCNT.
 
 ## Use it
 ```c
