@@ -201,29 +201,44 @@ A day is 1,888 bytes, but a check looks only in the first 624, and uses about 50
 Trying a move takes about as long as three or four checks, even for a booking that fills the day, and about 300 bytes of stack. It copies no day. hosts/c/tests.c prints the times.
 
 ## What's proved
-For every day, booking and travel table:
-- A booking is accepted exactly when the request is valid and it has none of the four conflicts. A conflict that's reported is the first, at the slot that the table gives.
-- A request that makes no sense is answered as `invalid` and not with a conflict, and is given the first reason that applies. The one exception is an unknown neighbour, which comes after an overlap or a short half day. NOTES.md has the order.
-- Those rules allow only one answer to each request, and `clash_check` and `clash_book` both give it.
-- The word-at-a-time check gives the same answer as the slot-by-slot one in plain.stet.
+These hold for every day, booking and travel table, within the limits at the end of this section.
+
+Checking and booking:
+- A booking is accepted exactly when the request is valid and it has none of the four conflicts. A conflict that's reported is the first, at the slot that's listed under Use it.
+- A request that makes no sense is answered as `invalid`, with the first reason that applies, before any conflict is looked for. The one exception is a neighbour's building that isn't in the table, which comes after an overlap or a short half day. NOTES.md has the order.
+- Each request has only one right answer. `clash_check` and `clash_book` both give it, and so does the slot-by-slot check in plain.stet.
 - An accepted booking takes its own slots, which were free, and changes no other slot, nor the day's resource or cap. The day remembers its half-day flag. A refused one changes nothing.
 - Once a booking is accepted, the day's booked slots don't exceed its cap.
-- An accepted booking has time for the journey from the booking before it that day, and to the one after it, even if the day is short of time elsewhere.
-- If a day left time for every journey, it still does after `clash_book`. For `clash_unbook`, that's only tested, and only holds if the table has the quickest times.
-- `clash_try_move` and `clash_move` give the same answer, which is the one that's listed under Moving, and the same as the slot-by-slot one in plain.stet. A try changes nothing.
+- When a booking is accepted, it has time for the journey from the booking before it that day, and to the one after it, even if the day is short of time elsewhere.
+- If a day left time for every journey, it still does after `clash_book`.
+
+Moving:
+- `clash_try_move` and `clash_move` both give the answer that's listed under Moving, and so does the slot-by-slot try in plain.stet. A try changes nothing.
 - A refused move changes neither day. An accepted one frees the old place and takes the new one, with the booking's id and half-day flag. Every other booking on both days keeps its slots, building, id and flag.
 - After a move, the day that it landed on is within its cap, the booking has time for both of its journeys, and a half day still has at least 48 slots.
-- If either day left time for every journey, it still does after `clash_move`, whatever times the table has.
+- If either day left time for every journey, it still does after `clash_move`, even if the table doesn't have the quickest times.
+
+Splitting:
 - `clash_split` gives the answer that's listed under Splitting. A refused split changes nothing. An accepted one puts the two parts in the booking's place, each with its half-day flag, and every other booking keeps its slots, id and flag.
 - A split never changes which slots are booked or their buildings, nor the day's resource or cap, and never makes a half day of fewer than 48 slots.
 - Straight after a split, cancelling by the old name gives `not_booked`. Each part can be cancelled once, in either order, without freeing the other.
-- An accepted booking keeps all of its slots, its building and its half-day flag while any others are booked, moved, split and cancelled. Its own cancellation then succeeds, and an immediate repeat gives `not_booked`.
-- A day holds the bookings that were booked, moved into it or made by a split, and that haven't been cancelled, moved away or split, and no call adds or drops any other. No two of them share a slot.
+
+Cancelling:
 - `clash_unbook` succeeds exactly when the request is for the day's resource and the day holds a booking with that id, start and length. It then frees that booking's slots and no others. Otherwise it changes nothing, and gives the first reason that applies.
-- If a day is filled in with only its slots and buildings, no calls ever free those slots.
+
+Over any series of calls:
+- An accepted booking keeps all of its slots, its building and its half-day flag while any others are booked, moved, split and cancelled. Its own cancellation then succeeds, and an immediate repeat gives `not_booked`.
+- A day holds the bookings that were booked, moved into it or made by a split, until they're cancelled, moved away or split. No call adds or drops any other, and no two of them share a slot.
+- No call frees slots that you filled in by hand, if you started that day from all zeros and filled them in before any call.
 - No call allocates, frees, panics or loops forever.
 
-rules.stet defines the terms that those proofs use, and proved.stet has the ones about a series of calls. They're about the Stet source, and stop where C begins. C has to pass valid pointers and the true sizes of the travel table and the other day's slice, and leave its arguments unchanged during a call.
+The limits:
+- **A booking is known only by its id, start and length.** A request that has all three counts as that booking's own, even if it was meant for an earlier one.
+- **The rules about a series of calls don't cover changing a day by hand between calls.** If you free a booking's slots by hand and later mark them again, the booking comes back, and cancelling or moving it frees them. REVIEWS.md has the case. So free a booking with `clash_unbook`.
+- **A cancellation can leave too little time to travel.** That it doesn't when the table has the quickest times is only tested.
+- **The proofs are about the Stet source, and stop where C begins.** C has to pass valid pointers and the true sizes of the travel table and the other day's slice, and leave its arguments unchanged during a call. It also has to keep a booking's own day out of that slice, or a try may answer wrongly and a move will abort.
+
+rules.stet defines the terms that the proofs use, and proved.stet has the proofs about a series of calls.
 
 ## What's checked at run time
 - The header aborts the program if another argument overlaps a day that's being changed, or if the table's size is 2^48 or more. It goes by the size that C gives, which counts entries. So if you give it in bytes, `clash_check` answers `bad_travel_table`, but `clash_book` and `clash_move` may abort.
