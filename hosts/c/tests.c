@@ -25,6 +25,9 @@ _Static_assert(offsetof(clash_Day, half_days) == 1848, "A saved day's older fiel
 static const uint16_t two_buildings[] = {0, 3, 5, 0};
 static const clash_TravelTable campus = {.building_count = 2, .slots = {two_buildings, 4}};
 
+static const uint16_t three_buildings[] = {0, 3, 12, 4, 0, 1, 12, 1, 0};
+static const clash_TravelTable wider_campus = {.building_count = 3, .slots = {three_buildings, 9}};
+
 static bool is_conflict(clash_Answer answer, clash_ConflictKind kind, int64_t slot) {
   return answer.kind == clash_Answer_conflict && answer.conflict.kind == kind &&
          answer.conflict.slot == slot;
@@ -37,6 +40,14 @@ static bool is_invalid(clash_Answer answer, clash_Problem problem) {
 static void mark(clash_Day *day, int slot, uint16_t building) {
   day->booked.data[slot / clash_slots_per_word] |= UINT32_C(1) << slot % clash_slots_per_word;
   day->buildings.data[slot] = building;
+}
+
+// Returns whether the day's booked slots are just these two ranges, either of which may be empty.
+static bool has_only(const clash_Day *day, int start, int end, int other_start, int other_end) {
+  clash_Day expected = {0};
+  for (int slot = start; slot < end; slot++) mark(&expected, slot, 0);
+  for (int slot = other_start; slot < other_end; slot++) mark(&expected, slot, 0);
+  return !memcmp(&day->booked, &expected.booked, sizeof day->booked);
 }
 
 static void test_c_and_the_library_agree_on_the_bitmap(void) {
@@ -121,8 +132,6 @@ static void test_a_saved_half_day_that_is_too_short_is_refused(void) {
 }
 
 static void test_a_loaded_half_day_stays_one(void) {
-  const uint16_t times[] = {0, 3, 12, 4, 0, 1, 12, 1, 0};
-  const clash_TravelTable travel = {3, {times, 9}};
   const clash_Booking saved[] = {
       {.resource = 7, .id = 5, .start = 96, .length = 48, .is_half_day = true},
       {.resource = 7, .id = 6, .building = 1, .start = 144, .length = 6},
@@ -133,11 +142,11 @@ static void test_a_loaded_half_day_stays_one(void) {
   const clash_MutableDaySlice same_day = {0};
   clash_Booking named = {.resource = 7, .id = 5, .start = 96, .length = 48};
   clash_Place to = {.resource = 7, .start = 96, .length = 45};
-  assert(is_conflict(clash_move(&day, &named, same_day, &to, &travel), clash_ConflictKind_too_short_for_half_day, 96));
+  assert(is_conflict(clash_move(&day, &named, same_day, &to, &wider_campus), clash_ConflictKind_too_short_for_half_day, 96));
   to.length = 48;
-  assert(is_conflict(clash_move(&day, &named, same_day, &to, &travel), clash_ConflictKind_missing_travel_buffer, 141));
+  assert(is_conflict(clash_move(&day, &named, same_day, &to, &wider_campus), clash_ConflictKind_missing_travel_buffer, 141));
   to.start = 93;
-  assert(clash_move(&day, &named, same_day, &to, &travel).kind == clash_Answer_no_conflict);
+  assert(clash_move(&day, &named, same_day, &to, &wider_campus).kind == clash_Answer_no_conflict);
 }
 
 static void test_a_loaded_booking_splits_over_the_cap_and_short_of_time(void) {
@@ -183,6 +192,50 @@ static void test_a_split_that_makes_no_sense_is_answered(void) {
     assert(is_invalid(clash_split(&day, &named, 100, 1), clash_Problem_bad_slot_range));
     assert(is_invalid(clash_split(&day, &booking, extremes[i % 4], 1), clash_Problem_bad_slot_range));
   }
+}
+
+// Tries the move and then makes it. The answers have to agree, and a refusal has to change nothing.
+static clash_Answer drag(clash_Day *home, const clash_Booking *booking, clash_Day *over, clash_Place to) {
+  const clash_Day home_before = *home, over_before = *over;
+  clash_Answer tried = clash_try_move(home, booking, (clash_DaySlice){over, 1}, &to, &wider_campus);
+  clash_Answer answer = clash_move(home, booking, (clash_MutableDaySlice){over, 1}, &to, &wider_campus);
+  assert(tried.kind == answer.kind);
+  if (answer.kind == clash_Answer_no_conflict) return answer;
+
+  assert(is_invalid(tried, answer.invalid) || is_conflict(tried, answer.conflict.kind, answer.conflict.slot));
+  assert(!memcmp(home, &home_before, sizeof *home) && !memcmp(over, &over_before, sizeof *over));
+  return answer;
+}
+
+static void test_a_drag_over_its_own_day_is_a_move_within_it(void) {
+  clash_Day day = {.resource = 7, .daily_cap = 288};
+  const clash_Booking first = {.resource = 7, .id = 1, .start = 100, .length = 10};
+  const clash_Booking second = {.resource = 7, .id = 2, .building = 1, .start = 113, .length = 2};
+  assert(clash_book(&day, &first, &wider_campus).kind == clash_Answer_no_conflict);
+  assert(clash_book(&day, &second, &wider_campus).kind == clash_Answer_no_conflict);
+
+  clash_Place to = {.resource = 7, .building = 2, .start = 116, .length = 2};
+  assert(is_conflict(drag(&day, &second, &day, to), clash_ConflictKind_missing_travel_buffer, 116));
+  to.start = 122;
+  assert(drag(&day, &second, &day, to).kind == clash_Answer_no_conflict);
+
+  to = (clash_Place){.resource = 7, .start = 99, .length = 10};
+  assert(drag(&day, &first, &day, to).kind == clash_Answer_no_conflict);
+  assert(has_only(&day, 99, 109, 122, 124));
+  assert(is_invalid(drag(&day, &first, &day, to), clash_Problem_not_booked));
+}
+
+static void test_a_copy_of_a_day_is_another_day(void) {
+  clash_Day day = {.resource = 7, .daily_cap = 288};
+  const clash_Booking booking = {.resource = 7, .id = 1, .start = 100, .length = 10};
+  assert(clash_book(&day, &booking, &wider_campus).kind == clash_Answer_no_conflict);
+  clash_Day copy = day;
+
+  clash_Place to = {.resource = 7, .start = 99, .length = 10};
+  assert(is_conflict(drag(&day, &booking, &copy, to), clash_ConflictKind_overlap, 100));
+  to.start = 110;
+  assert(drag(&day, &booking, &copy, to).kind == clash_Answer_no_conflict);
+  assert(has_only(&day, 0, 0, 0, 0) && has_only(&copy, 100, 120, 0, 0));
 }
 
 static void test_a_move_that_makes_no_sense_is_answered(void) {
@@ -310,6 +363,8 @@ int main(void) {
   test_a_loaded_booking_splits_over_the_cap_and_short_of_time();
   test_a_whole_day_splits_into_a_booking_in_every_slot();
   test_a_split_that_makes_no_sense_is_answered();
+  test_a_drag_over_its_own_day_is_a_move_within_it();
+  test_a_copy_of_a_day_is_another_day();
   test_a_move_that_makes_no_sense_is_answered();
   test_nonsense_is_answered();
   test_the_largest_travel_table();
