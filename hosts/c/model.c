@@ -408,8 +408,8 @@ static void compare_any_move(clash_Day *days, Diary *diaries, int day_count, uin
   clash_Day home_before = days[home], over_before = days[over];
   clash_Answer answer = model_move(&diaries[home], &named, &diaries[over], &to, travel);
   count_answer(tally, answer);
-  clash_DaySlice tried = {&days[over], over != home};
-  clash_MutableDaySlice dropped = {&days[over], over != home};
+  clash_DaySlice tried = {&days[over], 1};
+  clash_MutableDaySlice dropped = {&days[over], 1};
   assert(is_same_answer(clash_try_move(&days[home], &named, tried, &to, travel), answer));
   assert(is_same_day(&days[home], &home_before) && is_same_day(&days[over], &over_before));
   assert(is_same_answer(clash_move(&days[home], &named, dropped, &to, travel), answer));
@@ -436,6 +436,23 @@ static void test_moves_agree_with_lists_of_bookings(void) {
   assert(tally.accepted > 10000);
   for (int kind = 0; kind <= conflict_count; kind++) assert(tally.conflicts[kind] > 1000);
   for (int problem = 0; problem <= problem_count; problem++) assert(tally.problems[problem] > 1000);
+}
+
+// The two days are alike to the byte before each move, so only their addresses tell them apart.
+static void test_moves_tell_a_day_from_its_copy(void) {
+  enum { day_count = 2 };
+  uint64_t seed = 1;
+  Tally tally = {0};
+  for (int round = 0; round < 50000; round++) {
+    clash_Day days[day_count];
+    Diary diaries[day_count];
+    days[0] = any_loaded_day(&seed, 7, &diaries[0]);
+    memcpy(&days[1], &days[0], sizeof days[0]);
+    diaries[1] = diaries[0];
+    compare_any_move(days, diaries, day_count, &seed, &tally);
+  }
+
+  assert(tally.accepted > 1000 && tally.conflicts[clash_ConflictKind_overlap] > 1000);
 }
 
 // Splits a booking at a slot that's inside it or nearly so.
@@ -535,6 +552,7 @@ int main(void) {
   test_generated_days();
   test_a_day_agrees_with_a_list_of_its_bookings();
   test_moves_agree_with_lists_of_bookings();
+  test_moves_tell_a_day_from_its_copy();
   test_splits_among_moves_agree_with_lists_of_bookings();
   test_every_range_of_an_empty_day_and_a_full_one();
   test_threads_share_a_day_and_a_table_without_a_lock();
