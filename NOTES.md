@@ -10,12 +10,12 @@
 4. Once a booking is accepted, the resource's booked slots don't exceed its daily cap.
 5. A booking that breaks no rule is accepted. One that does is told the first conflict, and the slot where it begins.
 6. The word-at-a-time scan gives the same conflict and slot as checking slot by slot.
-7. Dragging a booking anywhere, even off the day, never crashes or hangs the calendar, and never touches the heap.
+7. Dragging a booking anywhere, even off the day, never crashes or hangs the calendar, and never touches the heap. With `clash_try_drag` and `clash_drag`, that holds whichever day is under the pointer.
 8. A cancellation frees one whole booking, the one that it names, or changes nothing. It never frees a slot that another booking holds.
 9. A booking that was accepted can be cancelled once, whatever else has been booked, moved, split or cancelled since. After a move it's named by its new resource, start and length. After a split it's two bookings, as rule 14 says.
 10. A move happens whole or not at all. Afterwards the booking is in exactly one place, with its id and its half-day flag, and no other booking has been disturbed.
 11. If both days had time for every journey before a move, they still do after it.
-12. Trying a move gives the answer that making it would give, and changes nothing.
+12. Trying a move gives the answer that making it would give, and changes nothing. With `clash_try_drag` and `clash_drag`, that holds over the booking's own day too.
 13. A split happens whole or not at all. Either way, the same slots are booked in the same buildings, and no other booking has been disturbed.
 14. After a split, each part can be cancelled once without freeing the other, and the old name gives `not_booked`.
 

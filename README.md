@@ -3,10 +3,10 @@ A booking clash checker for a room and equipment scheduling program in C. It che
 
 ## Build it
     stet release clash.stet --lib c -o out
-    cc -O2 -iquote out hosts/c/calendar.c out/libclash.a -o out/calendar
+    cc -O2 -iquote out -iquote include hosts/c/calendar.c out/libclash.a -o out/calendar
     out/calendar
 
-That runs a small caller, which drags a workshop across a day and prints each answer. out/clash.h documents every type.
+That runs a small caller, which drags a workshop across a day and prints each answer. out/clash.h documents every type. include/clash_drag.h adds the two functions for dragging, so ship it along with what's in out/.
 
 On x86-64 the library holds two versions of each function but `clash_split`, and picks one as it loads: one for processors with AVX2, and one for older ones, which still need POPCNT.
 
@@ -38,8 +38,9 @@ int main(void) {
 | `clash_check` | Answers `no_conflict`, a `conflict`, or `invalid` with the reason, such as a booking that runs off the day |
 | `clash_book` | Gives the same answer, and adds the booking to the day if it's `no_conflict` |
 | `clash_unbook` | Frees the whole booking that has the same id, start and length, or else changes nothing and says why |
-| `clash_try_move` | Answers whether an existing booking can be moved or resized, and changes nothing |
-| `clash_move` | Gives the same answer, and makes the move if it's `no_conflict` |
+| `clash_try_drag` | Answers whether an existing booking can be moved or resized, on its own day or to another, and changes nothing |
+| `clash_drag` | Gives the same answer, and makes the move if it's `no_conflict` |
+| `clash_try_move`, `clash_move` | What those two call. They leave it to you to compare the days |
 | `clash_split` | Splits a booking in two and answers `no_conflict`, or else changes nothing and says why |
 
 A day is a plain struct that you own, and you may fill it in yourself. It holds the building of each booked slot, which is how the check knows where the neighbours are. The library keeps no state, so threads only need a lock around a day that one of them changes.
@@ -60,22 +61,11 @@ The first conflict in this table is the one that's reported.
 ## Moving
 This is a whole drag. It's hosts/c/drag.c, which you build as you would the small caller.
 ```c
-#include "clash.h"
+#include "clash_drag.h"
 #include <stdio.h>
 
 static const uint16_t times[] = {0, 3, 4, 0};
 static const clash_TravelTable travel = {.building_count = 2, .slots = {times, 4}};
-
-// `over` is the day under the pointer. While that's the booking's own, the slice has to be empty.
-static clash_Answer hover(const clash_Day *home, const clash_Booking *booking,
-                          const clash_Day *over, const clash_Place *to) {
-  return clash_try_move(home, booking, (clash_DaySlice){over, over != home}, to, &travel);
-}
-
-static clash_Answer drop(clash_Day *home, const clash_Booking *booking,
-                         clash_Day *over, const clash_Place *to) {
-  return clash_move(home, booking, (clash_MutableDaySlice){over, over != home}, to, &travel);
-}
 
 static void show(clash_Answer answer) {
   if (answer.kind == clash_Answer_no_conflict) puts("fits");
@@ -92,15 +82,15 @@ int main(void) {
 
   // Over its own day, where it doesn't clash with itself.
   clash_Place to = {.resource = 7, .building = 0, .start = 114, .length = 12};
-  show(hover(&monday, &lecture, &monday, &to));  // fits
+  show(clash_try_drag(&monday, &lecture, &monday, &to, &travel));  // fits
 
   // Over another day, where at first there's no time to get to the seminar.
-  show(hover(&monday, &lecture, &tuesday, &to));  // conflict at 123
+  show(clash_try_drag(&monday, &lecture, &tuesday, &to, &travel));  // conflict at 123
   to.start = 111;
-  show(hover(&monday, &lecture, &tuesday, &to));  // fits
+  show(clash_try_drag(&monday, &lecture, &tuesday, &to, &travel));  // fits
 
   // The drop. From now on, the lecture is named by its new place.
-  clash_Answer answer = drop(&monday, &lecture, &tuesday, &to);
+  clash_Answer answer = clash_drag(&monday, &lecture, &tuesday, &to, &travel);
   show(answer);  // fits
   if (answer.kind == clash_Answer_no_conflict) {
     lecture.resource = to.resource;
@@ -111,17 +101,19 @@ int main(void) {
 
   // A resize is a move too.
   to.length = 6;
-  show(drop(&tuesday, &lecture, &tuesday, &to));  // fits
+  show(clash_drag(&tuesday, &lecture, &tuesday, &to, &travel));  // fits
 }
 ```
 A move names a booking as a cancellation does, by its resource, id, start and length. The `clash_Place` has its new resource, building, start and length, any of which may be as before. The booking keeps its id, and whether it was accepted as a half day. To change that, cancel it and book it again.
 
-**The third argument is empty for a move within one day.** Otherwise it holds the other day, which may be another resource's, or the same resource's on another date. Any days after the first are ignored. Never put the booking's own day in it: `clash_try_move` would take it for a second day that has the same bookings, and `clash_move` would abort. `over != home` above sees to that.
+**The third argument is the day under the pointer, whichever that is.** If it's the booking's own day, the move is within that day. Any other is a second day, even an exact copy, and may be another resource's, or the same resource's on another date.
 
 The answer is the first of these that applies.
 1. `invalid`, with the same reason, if cancelling the booking would be refused.
 2. Whatever stops a new booking in the new place, as if the old one were gone. Only the cap of the day that it lands on matters.
 3. `strands_neighbours`, if the booking would no longer be between the nearest booked slots before and after it, and the gap between those is shorter than the journey from one's building to the other's. Its slot is the later neighbour's first, **on the day that's being left**. If the two would meet and either's building isn't in the table, the answer is `unknown_neighbour_building`.
+
+`clash_try_move` and `clash_move` take a slice as their third argument, which is empty for a move within one day and otherwise holds the other day. Any days after the first are ignored. **Never put the booking's own day in it:** `clash_try_move` would take it for a second day that has the same bookings, and `clash_move` would abort.
 
 ## Splitting
 This splits a session, and then cancels each part. It's hosts/c/split.c.
@@ -236,7 +228,7 @@ The limits:
 - **A booking is known only by its id, start and length.** A request that has all three counts as that booking's own, even if it was meant for an earlier one.
 - **The rules about a series of calls don't cover changing a day by hand between calls.** If you free a booking's slots by hand and later mark them again, the booking comes back, and cancelling or moving it frees them. REVIEWS.md has the case. So free a booking with `clash_unbook`.
 - **A cancellation can leave too little time to travel.** That it doesn't when the table has the quickest times is only tested.
-- **The proofs are about the Stet source, and stop where C begins.** C has to pass valid pointers and the true sizes of the travel table and the other day's slice, and leave its arguments unchanged during a call. It also has to keep a booking's own day out of that slice, or a try may answer wrongly and a move will abort.
+- **The proofs are about the Stet source, and stop where C begins.** C has to pass valid pointers and the true sizes of the travel table and the other day's slice, and leave its arguments unchanged during a call. It also has to keep a booking's own day out of that slice, or a try may answer wrongly and a move will abort. `clash_try_drag` and `clash_drag` see to the slice, so what's proved of moves holds for them. They're in C, so that step is only tested.
 
 rules.stet defines the terms that the proofs use, and proved.stet has the proofs about a series of calls.
 
@@ -247,6 +239,7 @@ rules.stet defines the terms that the proofs use, and proved.stet has the proofs
 ## What's only tested
 `stet test --scripts` builds a release, and runs the callers in hosts/c/ on it. They test:
 - The machine code. Every call but `clash_split` is compared with a slot-by-slot model in C, on a million generated requests and on every range of an empty day and a full one. Long runs of bookings and cancellations, and of moves and splits among three days, are compared with plain lists, and the campus load with a checksum.
+- That `clash_try_drag` and `clash_drag` give the same answer and don't abort, over the booking's own day, another day or an exact copy. The long runs of moves go through them.
 - The drag, the split and the way to load saved bookings that are shown above.
 - The struct layout as C sees it, and the largest travel table, if the machine can map 8 GB.
 - That several threads can check one day at once.

@@ -164,7 +164,7 @@ export fn unbook(edit day: Day, booking: Booking) -> Problem? {
 // Answers whether a booking can be moved or resized, and changes nothing. `booking` names one of
 // the day's bookings, as it does for `unbook`. If the new place is on the same day, `other_day` has
 // to be empty. Otherwise its first day is the one that the booking moves to, and mustn't be `day`
-// itself. Any after the first are ignored.
+// itself. Any after the first are ignored. clash_drag.h has a safe way to call this and `move`.
 export simd fn try_move(
   day: Day,
   booking: Booking,

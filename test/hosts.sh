@@ -31,8 +31,8 @@ run_callers() {
 
   # Callers link the archive alone, as README.md says, so don't add clash_rt.c here.
   for program in calendar drag split campus tests model; do
-    cc -O2 -Wall -Wextra -Werror -pthread -iquote dist/c "hosts/c/$program.c" "$@" dist/c/libclash.a \
-      -o "$folder/$program"
+    cc -O2 -Wall -Wextra -Werror -pthread -iquote dist/c -iquote include "hosts/c/$program.c" "$@" \
+      dist/c/libclash.a -o "$folder/$program"
   done
 
   for program in calendar drag split campus; do

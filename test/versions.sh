@@ -21,7 +21,7 @@ versioned() { grep -oE '[^ ]+_v[0-9]+$' | sort -u; }
 # versions_run [FILE.c] lists the versioned functions that a short campus load and a drag run.
 versions_run() {
   for program in campus drag; do
-    cc -O2 -iquote $out hosts/c/$program.c "$@" $out/libclash.a -o $out/$program
+    cc -O2 -iquote $out -iquote include hosts/c/$program.c "$@" $out/libclash.a -o $out/$program
     valgrind -q --tool=callgrind --callgrind-out-file=$out/$program.calls $out/$program 100 > /dev/null
   done
   cat $out/campus.calls $out/drag.calls | versioned

@@ -1,19 +1,8 @@
-#include "clash.h"
+#include "clash_drag.h"
 #include <stdio.h>
 
 static const uint16_t times[] = {0, 3, 4, 0};
 static const clash_TravelTable travel = {.building_count = 2, .slots = {times, 4}};
-
-// `over` is the day under the pointer. While that's the booking's own, the slice has to be empty.
-static clash_Answer hover(const clash_Day *home, const clash_Booking *booking,
-                          const clash_Day *over, const clash_Place *to) {
-  return clash_try_move(home, booking, (clash_DaySlice){over, over != home}, to, &travel);
-}
-
-static clash_Answer drop(clash_Day *home, const clash_Booking *booking,
-                         clash_Day *over, const clash_Place *to) {
-  return clash_move(home, booking, (clash_MutableDaySlice){over, over != home}, to, &travel);
-}
 
 static void show(clash_Answer answer) {
   if (answer.kind == clash_Answer_no_conflict) puts("fits");
@@ -30,15 +19,15 @@ int main(void) {
 
   // Over its own day, where it doesn't clash with itself.
   clash_Place to = {.resource = 7, .building = 0, .start = 114, .length = 12};
-  show(hover(&monday, &lecture, &monday, &to));  // fits
+  show(clash_try_drag(&monday, &lecture, &monday, &to, &travel));  // fits
 
   // Over another day, where at first there's no time to get to the seminar.
-  show(hover(&monday, &lecture, &tuesday, &to));  // conflict at 123
+  show(clash_try_drag(&monday, &lecture, &tuesday, &to, &travel));  // conflict at 123
   to.start = 111;
-  show(hover(&monday, &lecture, &tuesday, &to));  // fits
+  show(clash_try_drag(&monday, &lecture, &tuesday, &to, &travel));  // fits
 
   // The drop. From now on, the lecture is named by its new place.
-  clash_Answer answer = drop(&monday, &lecture, &tuesday, &to);
+  clash_Answer answer = clash_drag(&monday, &lecture, &tuesday, &to, &travel);
   show(answer);  // fits
   if (answer.kind == clash_Answer_no_conflict) {
     lecture.resource = to.resource;
@@ -49,5 +38,5 @@ int main(void) {
 
   // A resize is a move too.
   to.length = 6;
-  show(drop(&tuesday, &lecture, &tuesday, &to));  // fits
+  show(clash_drag(&tuesday, &lecture, &tuesday, &to, &travel));  // fits
 }

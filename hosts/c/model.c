@@ -1,6 +1,6 @@
 // Compares the built library with a slot-by-slot model. The proofs are about the source, so this is
 // what checks the machine code, on requests that the campus load never makes.
-#include "clash.h"
+#include "clash_drag.h"
 #include <assert.h>
 #include <pthread.h>
 #include <string.h>
@@ -408,11 +408,9 @@ static void compare_any_move(clash_Day *days, Diary *diaries, int day_count, uin
   clash_Day home_before = days[home], over_before = days[over];
   clash_Answer answer = model_move(&diaries[home], &named, &diaries[over], &to, travel);
   count_answer(tally, answer);
-  clash_DaySlice tried = {&days[over], 1};
-  clash_MutableDaySlice dropped = {&days[over], 1};
-  assert(is_same_answer(clash_try_move(&days[home], &named, tried, &to, travel), answer));
+  assert(is_same_answer(clash_try_drag(&days[home], &named, &days[over], &to, travel), answer));
   assert(is_same_day(&days[home], &home_before) && is_same_day(&days[over], &over_before));
-  assert(is_same_answer(clash_move(&days[home], &named, dropped, &to, travel), answer));
+  assert(is_same_answer(clash_drag(&days[home], &named, &days[over], &to, travel), answer));
   if (answer.kind == clash_Answer_no_conflict) {
     assert_agrees(&days[home], &diaries[home]);
     assert_agrees(&days[over], &diaries[over]);

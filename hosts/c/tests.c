@@ -1,5 +1,5 @@
 // Tests what only a caller in C shows: the layout of the structs, and the built library at full size.
-#include "clash.h"
+#include "clash_drag.h"
 #include <assert.h>
 #include <stdio.h>
 #include <stdlib.h>
@@ -197,8 +197,8 @@ static void test_a_split_that_makes_no_sense_is_answered(void) {
 // Tries the move and then makes it. The answers have to agree, and a refusal has to change nothing.
 static clash_Answer drag(clash_Day *home, const clash_Booking *booking, clash_Day *over, clash_Place to) {
   const clash_Day home_before = *home, over_before = *over;
-  clash_Answer tried = clash_try_move(home, booking, (clash_DaySlice){over, 1}, &to, &wider_campus);
-  clash_Answer answer = clash_move(home, booking, (clash_MutableDaySlice){over, 1}, &to, &wider_campus);
+  clash_Answer tried = clash_try_drag(home, booking, over, &to, &wider_campus);
+  clash_Answer answer = clash_drag(home, booking, over, &to, &wider_campus);
   assert(tried.kind == answer.kind);
   if (answer.kind == clash_Answer_no_conflict) return answer;
 
@@ -334,7 +334,7 @@ static void test_every_move_of_a_long_booking(bool is_to_other_day) {
   mark(&day, 0, 0);
   mark(&day, 287, 0);
   clash_Day other = day;
-  clash_DaySlice other_day = {&other, is_to_other_day};
+  const clash_Day *over = is_to_other_day ? &other : &day;
   clash_Booking booking = {.building = 1, .start = first_fit, .length = room};
   assert(clash_book(&day, &booking, &campus).kind == clash_Answer_no_conflict);
 
@@ -344,7 +344,7 @@ static void test_every_move_of_a_long_booking(bool is_to_other_day) {
     for (int start = 0; start < clash_slots_per_day; start++) {
       for (int length = 1; start + length <= clash_slots_per_day; length++, tries++) {
         clash_Place to = {.building = 1, .start = start, .length = length};
-        accepted += clash_try_move(&day, &booking, other_day, &to, &campus).kind == clash_Answer_no_conflict;
+        accepted += clash_try_drag(&day, &booking, over, &to, &campus).kind == clash_Answer_no_conflict;
       }
     }
   }
