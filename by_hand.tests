@@ -1,0 +1,91 @@
+// Days whose slots are freed or marked by hand between requests.
+
+import ./clash { book, check, move, split, try_move, unbook }
+import ./helpers {
+  accept, booking_in, conflict, day_with, half_day_in, loaded, numbered, place, three_buildings,
+}
+import ./schedule { Booking, Day }
+
+fn mark_by_hand(edit day: Day, start: Int, length: Int) {
+  for slot in start..start + length {
+    day.booked[slot / 32] |= u32(1) << (slot % 32)
+    day.buildings[slot] = 0
+  }
+}
+
+fn free_by_hand(edit day: Day, start: Int, length: Int) {
+  for slot in start..start + length { day.booked[slot / 32] &= ~(u32(1) << (slot % 32)) }
+}
+
+// The booking can't be cancelled, moved or split, and trying to changes nothing.
+fn expect_not_booked(before: Day, booking: Booking) {
+  var day = before, no_other_day = List<Day>()
+  to = place(200, booking.length)
+  expect unbook(edit day, booking) == :not_booked
+  expect try_move(day, booking, [], to, three_buildings()) == :invalid(:not_booked)
+  expect move(edit day, booking, edit no_other_day, to, three_buildings()) == :invalid(:not_booked)
+  expect split(edit day, booking, booking.start + booking.length / 2, 9) == :invalid(:not_booked)
+  expect day == before
+}
+
+test "the start of one ended booking and the end of another don't make a booking" {
+  var day = loaded([numbered(1, 100, 10), numbered(2, 130, 10)])
+  free_by_hand(edit day, 0, 288)
+  accept(edit day, [numbered(3, 105, 30)])
+  expect unbook(edit day, numbered(3, 105, 30)) is none
+
+  mark_by_hand(edit day, 96, 48)
+  for booking in [numbered(1, 100, 40), numbered(1, 100, 10), numbered(2, 130, 10)] {
+    expect_not_booked(day, booking)
+  }
+
+  expect day.booked == day_with([booking_in(0, 96, 48)]).booked
+}
+
+test "a booking ends for good when another is accepted in the middle of it" {
+  var day = loaded([numbered(1, 0, 288)])
+  free_by_hand(edit day, 160, 2)
+  accept(edit day, [numbered(2, 160, 2)])
+  expect unbook(edit day, numbered(2, 160, 2)) is none
+
+  mark_by_hand(edit day, 160, 2)
+  expect_not_booked(day, numbered(1, 0, 288))
+  expect day.booked == day_with([booking_in(0, 0, 288)]).booked
+}
+
+test "a booking ends for good when another is moved into the middle of it" {
+  (visitor, to) = (numbered(2, 160, 2), place(160, 2))
+  var days = [loaded([numbered(1, 0, 288)]), loaded([visitor])]
+  free_by_hand(edit days[0], 160, 2)
+  expect move(edit days[1], visitor, edit days[..1], to, three_buildings()) == :no_conflict
+  expect move(edit days[0], visitor, edit days[1..], to, three_buildings()) == :no_conflict
+
+  mark_by_hand(edit days[0], 160, 2)
+  expect_not_booked(days[0], numbered(1, 0, 288))
+  expect days[0].booked == day_with([booking_in(0, 0, 288)]).booked
+}
+
+test "ending a booking frees none of its other slots, and spares the bookings that touch it" {
+  var day = loaded([numbered(1, 90, 10), numbered(2, 100, 10), numbered(3, 110, 10)])
+  free_by_hand(edit day, 103, 2)
+  accept(edit day, [numbered(4, 103, 2)])
+  expect_not_booked(day, numbered(2, 100, 10))
+
+  for booking in [numbered(1, 90, 10), numbered(3, 110, 10), numbered(4, 103, 2)] {
+    expect unbook(edit day, booking) is none
+  }
+
+  expect day.booked == day_with([booking_in(0, 100, 3), booking_in(0, 105, 5)]).booked
+}
+
+test "a booking that hasn't ended is held whenever its slots are booked, and a refusal ends none" {
+  var day = loaded([numbered(1, 108, 12)])
+  free_by_hand(edit day, 108, 12)
+  expect_not_booked(day, numbered(1, 108, 12))
+  expect book(edit day, Booking { ..half_day_in(0, 108, 12), id: 2 }, three_buildings())
+    == conflict(:too_short_for_half_day, 108)
+
+  mark_by_hand(edit day, 96, 48)
+  expect unbook(edit day, numbered(1, 108, 12)) is none
+  expect day.booked == day_with([booking_in(0, 96, 12), booking_in(0, 120, 24)]).booked
+}
