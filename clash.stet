@@ -89,6 +89,7 @@ export fn book(edit day: Day, booking: Booking, travel: TravelTable) -> Answer {
         or (result is :no_conflict and rules.is_named_alike(other, booking)))
   }
 
+  claim if result is :no_conflict { rules.remembers_change(old day, none, booking, day) }
   claim every slot in 0..slots_per_day {
     rules.has_slot(day.half_days, slot)
       == if result is :no_conflict and slot == booking.start {
@@ -149,6 +150,7 @@ export fn unbook(edit day: Day, booking: Booking) -> Problem? {
         and not (result is none and rules.is_named_alike(other, booking)))
   }
 
+  claim if result is none { rules.remembers_change(old day, booking, none, day) }
   claim never allocates
   claim never frees
 
@@ -235,9 +237,12 @@ export fn move(
     day == old day and other_day == old other_day
   } else if other_day.is_empty() {
     rules.is_changed(old day, booking, arrived, day)
+      and rules.remembers_change(old day, booking, arrived, day)
   } else {
     rules.is_changed(old day, booking, none, day)
+      and rules.remembers_change(old day, booking, none, day)
       and rules.is_changed((old other_day)[0], none, arrived, other_day[0])
+      and rules.remembers_change((old other_day)[0], none, arrived, other_day[0])
       and other_day[1..] == (old other_day)[1..]
   }
 
@@ -286,6 +291,14 @@ export fn split(edit day: Day, booking: Booking, at: Int, second_id: BookingId) 
     rules.is_split(old day, booking, at, second_id, day)
   } else {
     day == old day
+  }
+
+  claim if result is :no_conflict {
+    every other: Booking {
+      rules.remembers(day, other)
+        == ((rules.remembers(old day, other) and not rules.is_named_alike(other, booking))
+          or rules.is_part(other, booking, at, second_id))
+    }
   }
 
   // No slot is taken, freed or put in another building, so the day's journeys are as they were.

@@ -3,7 +3,9 @@
 must be proved
 
 import ./clash { book, move, split, unbook }
-import ./rules { covers, has_slot, holds, is_named_alike }
+import ./rules {
+  covers, has_slot, holds, is_all_booked, is_named_alike, is_part, remembers, share_a_slot,
+}
 import ./schedule { Bitmap, Booking, BookingId, Building, Day, Place, TravelTable, slots_per_day }
 
 pub type Request =
@@ -29,7 +31,7 @@ pub fn a_booking_stays_until_cancelled(
   for request in others {
     invariant day.resource == booking.resource and holds(day, booking) and is_intact(day, booking)
 
-    carry_out(edit day, request, travel)
+    _ = carry_out(edit day, request, travel)
   }
 
   spec was_intact = is_intact(day, booking)
@@ -105,13 +107,76 @@ pub fn slots_filled_by_hand_stay_booked(
       }
     }
 
-    carry_out(edit day, request, travel)
+    _ = carry_out(edit day, request, travel)
   }
 
   day
 }
 
-fn carry_out(edit day: Day, request: Request, travel: TravelTable) {
+pub type Event =
+  | request(Request, TravelTable)
+  | edit_by_hand(Bitmap, [Building; slots_per_day], u16)
+
+// Start a day from all zeros, and change its slots, buildings and cap by hand between requests. A
+// last request then finds a booking exactly when the earlier answers say that it was made and
+// hasn't ended, and all of its slots are booked.
+pub fn a_booking_is_held_until_it_ends(
+  resource: Int,
+  events: [Event],
+  booking: Booking,
+  last: Request,
+  travel: TravelTable,
+) -> ProofOnly<Bool> {
+  claim result
+
+  var day = Day { resource, daily_cap: 0 }
+  spec var is_live = false
+  for event in events {
+    invariant day.resource == resource and remembers(day, booking) == is_live
+
+    match event {
+      :request(request, times) => {
+        if carry_out(edit day, request, times) {
+          spec is_live = is_live_after(request, booking, is_live)
+        }
+      }
+      :edit_by_hand(booked, buildings, daily_cap) => {
+        day = Day { ..day, booked, buildings, daily_cap }
+      }
+    }
+  }
+
+  spec is_held = is_live and is_all_booked(day, booking)
+  var other = copy day
+  is_cancelled = unbook(edit other, booking) is none
+  has_acted = carry_out(edit day, last, travel)
+  proof_only(
+    is_cancelled == (is_held and booking.resource == resource)
+      and if has_acted and names(last, booking) { is_held }
+  )
+}
+
+// Whether the booking has been made and hasn't ended, once the request has been accepted. This goes
+// by the requests alone, and not by how a day stores its bookings.
+spec fn is_live_after(request: Request, booking: Booking, was_live: Bool) -> Bool {
+  is_left = was_live and not names(request, booking)
+  match request {
+    :cancel(_) | :move_out_to(_, _, _) => is_left
+    :split(named, at, second_id) => is_left or is_part(booking, named, at, second_id)
+    :book(added) => if share_a_slot(booking, added) {
+      is_named_alike(booking, added)
+    } else {
+      is_left
+    }
+    :move_within(named, to) | :move_in_from(_, named, to) => {
+      added = Booking { ..named, start: to.start, length: to.length }
+      if share_a_slot(booking, added) { is_named_alike(booking, added) } else { is_left }
+    }
+  }
+}
+
+// Returns whether the request was accepted.
+fn carry_out(edit day: Day, request: Request, travel: TravelTable) -> Bool {
   claim day.resource == old day.resource
   claim every kept: Booking {
     if holds(old day, kept) and is_intact(old day, kept) and not names(request, kept) {
@@ -119,22 +184,33 @@ fn carry_out(edit day: Day, request: Request, travel: TravelTable) {
     }
   }
 
+  claim every booking: Booking {
+    was_live = remembers(old day, booking)
+    remembers(day, booking)
+      == if result { is_live_after(request, booking, was_live) } else { was_live }
+  }
+
+  claim every booking: Booking {
+    if result and names(request, booking) { holds(old day, booking) }
+  }
+
   match request {
-    :book(booking) => { _ = book(edit day, booking, travel) }
-    :cancel(booking) => { _ = unbook(edit day, booking) }
+    :book(booking) => book(edit day, booking, travel) is :no_conflict
+    :cancel(booking) => unbook(edit day, booking) is none
     :move_within(booking, to) => {
       var no_other_day = List<Day>()
-      _ = move(edit day, booking, edit no_other_day, to, travel)
+      move(edit day, booking, edit no_other_day, to, travel) is :no_conflict
     }
     :move_out_to(other, booking, to) => {
       var other_day = [other]
-      _ = move(edit day, booking, edit other_day, to, travel)
+      move(edit day, booking, edit other_day, to, travel) is :no_conflict
     }
     :move_in_from(other, booking, to) => {
       var source = other, this_day = [day]
-      _ = move(edit source, booking, edit this_day, to, travel)
+      answer = move(edit source, booking, edit this_day, to, travel)
       day = this_day[0]
+      answer is :no_conflict
     }
-    :split(booking, at, second_id) => { _ = split(edit day, booking, at, second_id) }
+    :split(booking, at, second_id) => split(edit day, booking, at, second_id) is :no_conflict
   }
 }

@@ -223,15 +223,41 @@ pub spec fn is_added(before: Day, booking: Booking, after: Day) -> Bool {
     }
 }
 
-// The day has a booking with this id, start and length, and all of its slots are booked.
-pub spec fn holds(day: Day, booking: Booking) -> Bool {
+// The day has a booking with this id, start and length that hasn't ended, though its slots may have
+// been freed by hand.
+pub spec fn remembers(day: Day, booking: Booking) -> Bool {
   is_inside_day(booking)
     and day.ids[booking.start] == booking.id
     and every slot in booking.start..end_of(booking) {
-      has_slot(day.booked, slot)
-        and has_slot(day.first_slots, slot) == (slot == booking.start)
+      has_slot(day.first_slots, slot) == (slot == booking.start)
         and has_slot(day.last_slots, slot) == (slot == end_of(booking) - 1)
     }
+}
+
+pub spec fn is_all_booked(day: Day, booking: Booking) -> Bool {
+  every slot in booking.start..end_of(booking) { has_slot(day.booked, slot) }
+}
+
+// Only a booking that's held can be cancelled, moved or split.
+pub spec fn holds(day: Day, booking: Booking) -> Bool {
+  remembers(day, booking) and is_all_booked(day, booking)
+}
+
+pub spec fn share_a_slot(one: Booking, other: Booking) -> Bool {
+  one.start < end_of(other) and other.start < end_of(one)
+}
+
+// `after` remembers the same bookings as `before`, except that one is gone and one is added, where
+// either may be none. The one that's added has ended any others that had one of its slots.
+pub spec fn remembers_change(before: Day, gone: Booking?, added: Booking?, after: Day) -> Bool {
+  every other: Booking {
+    remembers(after, other)
+      == if added is some(one) and share_a_slot(other, one) {
+        is_named_alike(other, one)
+      } else {
+        remembers(before, other) and not (gone is some(one) and is_named_alike(other, one))
+      }
+  }
 }
 
 // The first reason to refuse a request that doesn't name one of the day's bookings.
@@ -348,7 +374,7 @@ pub spec fn is_right_for_split(day: Day, booking: Booking, at: Int, answer: Answ
 }
 
 // `other` names one of the two parts that a split makes of the booking.
-spec fn is_part(other: Booking, booking: Booking, at: Int, second_id: BookingId) -> Bool {
+pub spec fn is_part(other: Booking, booking: Booking, at: Int, second_id: BookingId) -> Bool {
   (other.id == booking.id and other.start == booking.start and end_of(other) == at)
     or (other.id == second_id and other.start == at and end_of(other) == end_of(booking))
 }

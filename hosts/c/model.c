@@ -503,6 +503,125 @@ static void test_splits_among_moves_agree_with_lists_of_bookings(void) {
   assert(splits.problems[clash_Problem_not_booked] > 1000);
 }
 
+// ---- Edits by hand between requests ----
+
+// Bookings and edits begin and end on a coarse grid, so that they often overlap, touch or repeat.
+enum { cell_count = 8 };
+typedef struct { int start, cell_size; } Grid;
+
+static clash_Booking any_on_grid(Grid grid, uint64_t *seed) {
+  int first = below(seed, cell_count), cells = 1 + below(seed, cell_count - first);
+  return (clash_Booking){
+      .start = grid.start + first * grid.cell_size, .length = cells * grid.cell_size, .id = below(seed, 2)};
+}
+
+// A day's booked slots, and a list of the bookings that haven't ended, whether or not they're held.
+typedef struct {
+  clash_Day slots;
+  Diary live;
+} Ledger;
+
+static void set_slots(clash_Day *day, const clash_Booking *range, bool value) {
+  for (int i = 0; i < range->length; i++) set_booked(day, range->start + i, value);
+}
+
+// Takes the booking off the list and frees its slots, if it's on the list and they're all booked.
+static bool ledger_remove(Ledger *ledger, const clash_Booking *named) {
+  int at;
+  if (model_find(&ledger->live, named, &at).kind != clash_Answer_no_conflict) return false;
+  for (int i = 0; i < named->length; i++) {
+    if (!is_booked(&ledger->slots, named->start + i)) return false;
+  }
+  ledger->live.held[at] = ledger->live.held[--ledger->live.count];
+  set_slots(&ledger->slots, named, false);
+  return true;
+}
+
+// Adds the booking if it's acceptable, which ends any other that had one of its slots.
+static clash_Answer ledger_add(Ledger *ledger, const clash_Booking *added) {
+  clash_Answer answer = model_check(&ledger->slots, added, &campus);
+  if (answer.kind != clash_Answer_no_conflict) return answer;
+  Diary *live = &ledger->live;
+  for (int at = live->count - 1; at >= 0; at--) {
+    const clash_Booking *other = &live->held[at];
+    if (other->start < added->start + added->length && added->start < other->start + other->length) {
+      live->held[at] = live->held[--live->count];
+    }
+  }
+  live->held[live->count++] = *added;
+  set_slots(&ledger->slots, added, true);
+  return answer;
+}
+
+// With every slot marked, the bookings on the list can be cancelled, and no other on the grid can.
+static void assert_agrees_with_ledger(const clash_Day *day, const Ledger *ledger, Grid grid) {
+  assert(!memcmp(&day->booked, &ledger->slots.booked, sizeof day->booked));
+  clash_Day full = *day;
+  memset(&full.booked, 0xff, sizeof full.booked);
+  for (int first = 0; first < cell_count; first++) {
+    for (int cells = 1; first + cells <= cell_count; cells++) {
+      clash_Booking named = {.start = grid.start + first * grid.cell_size, .length = cells * grid.cell_size};
+      for (int at; named.id < 2; named.id++) {
+        bool is_live = model_find(&ledger->live, &named, &at).kind == clash_Answer_no_conflict;
+        assert(clash_unbook(&full, &named).is_some == !is_live);
+      }
+    }
+  }
+}
+
+// Makes one edit or request, on one of the two days or between them.
+static void compare_any_event(clash_Day *days, Ledger *ledgers, Grid grid, uint64_t *seed, Tally *tally) {
+  enum { freeing, marking, booking, cancelling, moving, splitting, kind_count };
+  int kind = below(seed, kind_count), home = below(seed, 2), over = below(seed, 2);
+  clash_Day *day = &days[home];
+  Ledger *ledger = &ledgers[home], rest = *ledger;
+  clash_Booking range = any_on_grid(grid, seed), named = any_on_grid(grid, seed);
+  if (ledger->live.count > 0 && below(seed, 4) > 0) named = ledger->live.held[below(seed, ledger->live.count)];
+  bool is_held = ledger_remove(&rest, &named);
+  clash_Answer answer = invalid(clash_Problem_not_booked);
+
+  if (kind == freeing || kind == marking) {
+    set_slots(day, &range, kind == marking);
+    set_slots(&ledger->slots, &range, kind == marking);
+  } else if (kind == booking) {
+    assert(is_same_answer(clash_book(day, &range, &campus), ledger_add(ledger, &range)));
+  } else if (kind == cancelling) {
+    assert(clash_unbook(day, &named).is_some == !is_held);
+    *ledger = rest;
+  } else if (kind == moving) {
+    range.id = named.id;
+    if (is_held) answer = ledger_add(over == home ? &rest : &ledgers[over], &range);
+    if (answer.kind == clash_Answer_no_conflict) *ledger = rest;
+    clash_Place to = {.start = range.start, .length = range.length};
+    assert(is_same_answer(clash_try_drag(day, &named, &days[over], &to, &campus), answer));
+    assert(is_same_answer(clash_drag(day, &named, &days[over], &to, &campus), answer));
+    count_answer(tally, answer);
+  } else {
+    if (is_held) answer = model_split(&ledger->live, &named, range.start, range.id);
+    assert(is_same_answer(clash_split(day, &named, range.start, range.id), answer));
+  }
+}
+
+static void test_days_edited_by_hand_agree_with_lists_of_bookings(void) {
+  uint64_t seed = 1;
+  Tally moves = {0};
+  for (int round = 0; round < 3000; round++) {
+    Grid grid = {.cell_size = below(&seed, 2) ? 1 : 1 + below(&seed, slot_count / cell_count)};
+    grid.start = below(&seed, slot_count - cell_count * grid.cell_size + 1);
+    const clash_Day empty = {.daily_cap = slot_count};
+    clash_Day days[] = {empty, empty};
+    Ledger ledgers[] = {{.slots = empty}, {.slots = empty}};
+    for (int step = 0; step < 60; step++) {
+      compare_any_event(days, ledgers, grid, &seed, &moves);
+      for (int i = 0; i < 2; i++) assert_agrees_with_ledger(&days[i], &ledgers[i], grid);
+    }
+  }
+
+  assert(moves.accepted > 1000 && moves.problems[clash_Problem_not_booked] > 1000);
+}
+
+// ---- Long ranges, and threads ----
+
 // Long ranges are compiled to vector code, some of which only runs for most of a day.
 static void test_every_range_of_an_empty_day_and_a_full_one(void) {
   clash_Day empty = {.daily_cap = slot_count}, full = empty;
@@ -552,6 +671,7 @@ int main(void) {
   test_moves_agree_with_lists_of_bookings();
   test_moves_tell_a_day_from_its_copy();
   test_splits_among_moves_agree_with_lists_of_bookings();
+  test_days_edited_by_hand_agree_with_lists_of_bookings();
   test_every_range_of_an_empty_day_and_a_full_one();
   test_threads_share_a_day_and_a_table_without_a_lock();
 }
