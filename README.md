@@ -163,7 +163,7 @@ You choose each booking's `id`, from 0 to 4,294,967,295. If you set none it's 0,
 **Two bookings with the same id, start and length can't be told apart.** If one is cancelled and the other takes its place, a repeat of that cancellation frees the second. So give different bookings different ids.
 
 ### Loading saved bookings
-Slots that you fill in by hand belong to no booking, so they can't be cancelled, moved or split. Start such a day from all zeros, and set only `resource`, `daily_cap`, `booked` and `buildings`.
+Filling slots in by hand makes no booking, so on a new day they can't be cancelled, moved or split. Start such a day from all zeros, and set only `resource`, `daily_cap`, `booked` and `buildings`.
 
 To load bookings so that they can be cancelled, moved and split, book each one, with its id and its half-day flag, into a day that doesn't have their slots marked. Lift the cap while you do, and use a table of zeros. They then load in any order, even if the day is now over its cap or short of travel time. Here `building_count` is a constant of yours, which has to cover every saved booking's building.
 ```c
@@ -184,6 +184,15 @@ static bool load(clash_Day *day, const clash_Booking *saved, size_t count) {
 That still refuses a booking that's invalid, one that overlaps another already loaded, and a half day of fewer than 48 slots.
 
 A day that was saved as the older struct of 1,848 bytes can be copied into a zeroed one. It has no half-day flags, so its bookings all move and split as ordinary ones unless you load them this way.
+
+## Changing slots by hand
+You may free or mark slots between calls, by changing `booked` and `buildings`.
+
+**A booking is held whenever all of its slots are booked, however they came to be marked, until it ends. It ends for good when it's cancelled, or when another booking is accepted or moved onto any of its slots.** The second kind of ending frees none of its remaining slots. Moves and splits rename a booking, and a refused request ends nothing. Cancelling, moving or splitting a booking that isn't held gives `not_booked`.
+
+So **freeing a booking's slots by hand doesn't end it.** If you close the room by marking them again, it's held again, and a late cancellation leaves a hole in the closure. The same hole opens if you mark over a booking that was never freed. Nothing tells those two apart.
+
+Earlier releases didn't always end a booking when another took its slots. If one of them saved a day whose slots had been freed by hand, that day may still have such a booking, or one made of the start of one and the end of another. Neither can be told from a real booking. To be rid of them, load the day's bookings into a new day.
 
 ## Speed
 hosts/c/campus.c is the load that it's tuned on: 2 million drags over the days of 2,000 resources, which make 400 million checks. Build it as you would the small caller. On a shared 2.1 GHz Xeon it takes about 5.5 s, of which about 2 s is the calendar's own work. Checks at scattered positions take two to three times as long as those that follow a pointer.
@@ -206,7 +215,7 @@ Checking and booking:
 
 Moving:
 - `clash_try_move` and `clash_move` both give the answer that's listed under Moving, and so does the slot-by-slot try in plain.stet. A try changes nothing.
-- A refused move changes neither day. An accepted one frees the old place and takes the new one, with the booking's id and half-day flag. Every other booking on both days keeps its slots, building, id and flag.
+- A refused move changes neither day. An accepted one frees the old place and takes the new one, with the booking's id and half-day flag. Every other booking that either day holds keeps its slots, building, id and flag.
 - After a move, the day that it landed on is within its cap, the booking has time for both of its journeys, and a half day still has at least 48 slots.
 - If either day left time for every journey, it still does after `clash_move`, even if the table doesn't have the quickest times.
 
@@ -218,15 +227,19 @@ Splitting:
 Cancelling:
 - `clash_unbook` succeeds exactly when the request is for the day's resource and the day holds a booking with that id, start and length. It then frees that booking's slots and no others. Otherwise it changes nothing, and gives the first reason that applies.
 
-Over any series of calls:
+Over any series of calls, with no changes by hand between them:
 - An accepted booking keeps all of its slots, its building and its half-day flag while any others are booked, moved, split and cancelled. Its own cancellation then succeeds, and an immediate repeat gives `not_booked`.
 - A day holds the bookings that were booked, moved into it or made by a split, until they're cancelled, moved away or split. No call adds or drops any other, and no two of them share a slot.
 - No call frees slots that you filled in by hand, if you started that day from all zeros and filled them in before any call.
+
+Even with slots, buildings and the cap changed by hand between calls:
+- On a day that started from all zeros, a cancellation succeeds exactly when it's for the day's resource and names a booking that was made, hasn't ended, and has all of its slots booked. A move or a split never acts on any other. What makes and ends a booking is as under Changing slots by hand.
+- On any day, even one that an earlier release saved, a call makes and ends just the bookings that this rule says, and frees no slots of one that it ends by taking its place.
 - No call allocates, frees, panics or loops forever.
 
 The limits:
 - **A booking is known only by its id, start and length.** A request that has all three counts as that booking's own, even if it was meant for an earlier one.
-- **The rules about a series of calls don't cover changing a day by hand between calls.** If you free a booking's slots by hand and later mark them again, the booking comes back, and cancelling or moving it frees them. REVIEWS.md has the case. So free a booking with `clash_unbook`.
+- **A booking that's freed by hand comes back if its slots are marked again before it ends,** and cancelling or moving it then frees them. So free a booking with `clash_unbook`.
 - **A cancellation can leave too little time to travel.** That it doesn't when the table has the quickest times is only tested.
 - **The proofs are about the Stet source, and stop where C begins.** C has to pass valid pointers and the true sizes of the travel table and the other day's slice, and leave its arguments unchanged during a call. It also has to keep a booking's own day out of that slice, or a try may answer wrongly and a move will abort. `clash_try_drag` and `clash_drag` see to the slice, so what's proved of moves holds for them. They're in C, so that step is only tested.
 
@@ -238,7 +251,7 @@ rules.stet defines the terms that the proofs use, and proved.stet has the proofs
 
 ## What's only tested
 `stet test --scripts` builds a release, and runs the callers in hosts/c/ on it. They test:
-- The machine code. Every call but `clash_split` is compared with a slot-by-slot model in C, on a million generated requests and on every range of an empty day and a full one. Long runs of bookings and cancellations, and of moves and splits among three days, are compared with plain lists, and the campus load with a checksum.
+- The machine code. Every call but `clash_split` is compared with a slot-by-slot model in C, on a million generated requests and on every range of an empty day and a full one. Long runs of bookings and cancellations, and of moves and splits among three days, are compared with plain lists. So are runs of all four with slots freed and marked by hand in between. The campus load is compared with a checksum.
 - That `clash_try_drag` and `clash_drag` give the same answer and don't abort, over the booking's own day, another day or an exact copy. The long runs of moves go through them.
 - The drag, the split and the way to load saved bookings that are shown above.
 - The struct layout as C sees it, and the largest travel table, if the machine can map 8 GB.

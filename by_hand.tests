@@ -89,3 +89,31 @@ test "a booking that hasn't ended is held whenever its slots are booked, and a r
   expect unbook(edit day, numbered(1, 108, 12)) is none
   expect day.booked == day_with([booking_in(0, 96, 12), booking_in(0, 120, 24)]).booked
 }
+
+test "a booking that's moved within its day ends those that it lands on, and no others" {
+  var day =
+    loaded([numbered(1, 10, 20), numbered(2, 30, 20), numbered(3, 50, 20), numbered(4, 70, 5)])
+  var no_other_day = List<Day>()
+  free_by_hand(edit day, 10, 60)
+  expect move(edit day, numbered(4, 70, 5), edit no_other_day, place(49, 5), three_buildings())
+    == :no_conflict
+  expect unbook(edit day, numbered(4, 49, 5)) is none
+
+  mark_by_hand(edit day, 0, 288)
+  for booking in [numbered(2, 30, 20), numbered(3, 50, 20), numbered(2, 30, 40)] {
+    expect_not_booked(day, booking)
+  }
+
+  expect unbook(edit day, numbered(1, 10, 20)) is none
+}
+
+test "stray first slots in a day that an earlier release saved don't become a booking" {
+  // Bookings at 90+20, 100+10 and 130+10 were each freed by hand, and then 105+30 was accepted.
+  var day = loaded([numbered(3, 105, 30)])
+  day.first_slots = day_with([90, 100, 105].map(slot => booking_in(0, slot, 1))).booked
+  day.last_slots = day_with([134, 139].map(slot => booking_in(0, slot, 1))).booked
+  expect unbook(edit day, numbered(3, 105, 30)) is none
+
+  mark_by_hand(edit day, 0, 288)
+  for booking in [numbered(0, 90, 50), numbered(0, 100, 40)] { expect_not_booked(day, booking) }
+}

@@ -78,8 +78,8 @@ inline fn check_among(booked: Bitmap, day: Day, booking: Booking, travel: Travel
   conflict_at(:daily_cap_exceeded, max(start, cap_reached))
 }
 
-// Checks the booking, and adds it to the day if the answer is no_conflict. Any other answer leaves
-// the day as it was.
+// Checks the booking, and adds it to the day if the answer is no_conflict. That ends any booking
+// whose slots it takes after they were freed by hand. Any other answer leaves the day as it was.
 export fn book(edit day: Day, booking: Booking, travel: TravelTable) -> Answer {
   claim result == check(old day, booking, travel)
   claim if result is :no_conflict { rules.is_added(old day, booking, day) } else { day == old day }
@@ -111,11 +111,12 @@ export fn book(edit day: Day, booking: Booking, travel: TravelTable) -> Answer {
     end = booking.start + booking.length
     bitmap.set_range(edit day.booked, booking.start, end, true)
     day.buildings[booking.start..end].fill(booking.building)
+    end_bookings_open_at(edit day.first_slots, day.last_slots, booking.start)
     bitmap.set_only(edit day.first_slots, booking.start, end, booking.start)
     bitmap.set_only(edit day.last_slots, booking.start, end, end - 1)
     day.ids[booking.start] = booking.id
     bitmap.set_range(edit day.half_days, booking.start, booking.start + 1, booking.is_half_day)
-    proof rules.differ_by_one_booking(old day, booking, day)
+    proof rules.adding_ends_others(old day, booking, day)
     proof rules.adding_raises_total(old day, booking, day)
     proof rules.adding_keeps_travelable(old day, booking, day, travel)
   }
@@ -157,9 +158,12 @@ export fn unbook(edit day: Day, booking: Booking) -> Problem? {
   if naming_problem(day, booking) is some(problem) { return problem }
   end = booking.start + booking.length
   bitmap.set_range(edit day.booked, booking.start, end, false)
+
+  // A day that an earlier release saved may have stray first slots that only this booking cuts off.
+  end_bookings_open_at(edit day.first_slots, day.last_slots, booking.start)
   bitmap.set_range(edit day.first_slots, booking.start, end, false)
   bitmap.set_range(edit day.last_slots, booking.start, end, false)
-  proof rules.differ_by_one_booking(day, booking, old day)
+  proof rules.removing_ends_one(old day, booking, day)
   none
 }
 
@@ -336,6 +340,19 @@ export fn split(edit day: Day, booking: Booking, at: Int, second_id: BookingId) 
   bitmap.set_range(edit day.half_days, at, at + 1, is_half_day)
   proof rules.differ_by_one_split(old day, booking, at, second_id, day)
   :no_conflict
+}
+
+// Clears each first slot before `slot` that has no last slot before `slot` to go with it. That ends
+// a booking for good, since a last slot means nothing without a first.
+fn end_bookings_open_at(edit first_slots: Bitmap, last_slots: Bitmap, slot: Slot) {
+  claim every first in 0..slots_per_day {
+    rules.has_slot(first_slots, first)
+      == (rules.has_slot(old first_slots, first)
+        and not (first < slot and rules.is_free(last_slots, first, slot)))
+  }
+
+  from = if bitmap.last_booked(last_slots, slot) is some(last) { last + 1 } else { 0 }
+  if from < slot { bitmap.set_range(edit first_slots, from, slot, false) }
 }
 
 // Returns the day's booking in its new place, with the half-day flag that the day remembers.

@@ -118,8 +118,8 @@ pub type Event =
   | edit_by_hand(Bitmap, [Building; slots_per_day], u16)
 
 // Start a day from all zeros, and change its slots, buildings and cap by hand between requests. A
-// last request then finds a booking exactly when the earlier answers say that it was made and
-// hasn't ended, and all of its slots are booked.
+// booking can then be cancelled exactly when the answers so far say that it was made and hasn't
+// ended, and all of its slots are booked. No last request moves or splits it otherwise.
 pub fn a_booking_is_held_until_it_ends(
   resource: Int,
   events: [Event],

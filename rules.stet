@@ -415,14 +415,37 @@ spec fn is_same_elsewhere(before: Day, booking: Booking, after: Day) -> Bool {
   }
 }
 
-// One day holds the booking, and the other has its slots free. That's the only booking they differ
-// in.
-pub proof fn differ_by_one_booking(without: Day, booking: Booking, holder: Day) {
-  require holds(holder, booking), is_free(without.booked, booking.start, end_of(booking))
-  require is_same_elsewhere(without, booking, holder)
-  claim every other: Booking {
-    holds(holder, other) == (holds(without, other) or is_named_alike(other, booking))
+// The booking's slots have been given to it or cleared. Before them, `after` has lost just the
+// first slots that had no last slot until the booking's start. Everything else is as it was.
+spec fn is_cut_at(before: Day, booking: Booking, after: Day) -> Bool {
+  every slot in 0..288 {
+    if not covers(booking, slot) {
+      is_open = slot < booking.start and is_free(before.last_slots, slot, booking.start)
+      has_slot(after.first_slots, slot) == (has_slot(before.first_slots, slot) and not is_open)
+        and has_slot(after.last_slots, slot) == has_slot(before.last_slots, slot)
+        and after.ids[slot] == before.ids[slot]
+    }
   }
+}
+
+// The bookings that a new one ends weren't held, since its slots were free.
+pub proof fn adding_ends_others(before: Day, booking: Booking, after: Day) {
+  require remembers(after, booking), is_cut_at(before, booking, after)
+  require is_added(before, booking, after)
+  claim remembers_change(before, none, booking, after)
+  claim every other: Booking {
+    holds(after, other) == (holds(before, other) or is_named_alike(other, booking))
+  } by {
+    if share_a_slot(other, booking) and is_inside_day(other) {
+      prove not has_slot(before.booked, max(other.start, booking.start))
+    }
+  }
+}
+
+pub proof fn removing_ends_one(before: Day, booking: Booking, after: Day) {
+  require remembers(before, booking), is_cut_at(before, booking, after)
+  require is_free(after.first_slots, booking.start, end_of(booking))
+  claim remembers_change(before, booking, none, after)
 }
 
 // One day holds the booking, and the other holds its two parts. They differ in no other booking.

@@ -34,8 +34,8 @@ pub data Day {
   // Where the resource is during each booked slot. A free slot's entry is ignored.
   buildings: [Building; slots_per_day] = [0; slots_per_day],
 
-  // The first slot and the last of each booking that the day holds. Leave these clear in a day that
-  // you fill in by hand, whose slots then belong to no booking.
+  // The first slot and the last of each booking that hasn't ended. One that has may leave its last
+  // slot behind. Start these clear, and leave them alone when you free or mark slots by hand.
   first_slots: Bitmap = [0; words_per_day],
   last_slots: Bitmap = [0; words_per_day],
 
