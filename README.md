@@ -190,9 +190,50 @@ You may free or mark slots between calls, by changing `booked` and `buildings`.
 
 **A booking is held whenever all of its slots are booked, however they came to be marked, until it ends. It ends for good when it's cancelled, or when another booking is accepted or moved onto any of its slots.** The second kind of ending frees none of its remaining slots. Moves and splits rename a booking, and a refused request ends nothing. Cancelling, moving or splitting a booking that isn't held gives `not_booked`.
 
-So **freeing a booking's slots by hand doesn't end it.** If you close the room by marking them again, it's held again, and a late cancellation leaves a hole in the closure. The same hole opens if you mark over a booking that was never freed. Nothing tells those two apart.
+So **freeing a booking's slots by hand doesn't end it.** If you close the room by marking them again, it's held again, and a late cancellation leaves a hole in the closure. The same hole opens if you mark over a booking that was never freed. Nothing tells those two apart, so close a room as shown below.
 
 Earlier releases didn't always end a booking when another took its slots. If one of them saved a day whose slots had been freed by hand, that day may still have such a booking, or one made of the start of one and the end of another. Neither can be told from a real booking. To be rid of them, load the day's bookings into a new day.
+
+## Closing a room
+Book the closure with an id of its own, as a saved booking is loaded, so that neither the cap nor travel refuses it. This is hosts/c/close.c, where `building_count` has to cover every building in the day.
+```c
+#include "clash.h"
+#include <stdio.h>
+
+enum { building_count = 3 };
+
+static clash_Answer close_room(clash_Day *day, const clash_Booking *closure) {
+  static const uint16_t zeros[building_count * building_count] = {0};
+  const clash_TravelTable no_travel = {building_count, {zeros, building_count * building_count}};
+
+  uint16_t cap = day->daily_cap;
+  day->daily_cap = clash_slots_per_day;
+  clash_Answer answer = clash_book(day, closure, &no_travel);
+  day->daily_cap = cap;
+  return answer;
+}
+
+static void show(bool has_worked) { puts(has_worked ? "done" : "refused"); }
+
+int main(void) {
+  const uint16_t times[] = {0, 3, 12, 4, 0, 1, 12, 1, 0};
+  clash_TravelTable travel = {building_count, {times, 9}};
+  clash_Day day = {.resource = 7, .daily_cap = 12};
+  clash_Booking lecture = {.resource = 7, .building = 0, .start = 108, .length = 12, .id = 1};
+  clash_Booking closure = {.resource = 7, .building = 0, .start = 96, .length = 48, .id = 9};
+  show(clash_book(&day, &lecture, &travel).kind == clash_Answer_no_conflict);  // done
+
+  // The closure overlaps the lecture, which has to go first.
+  show(close_room(&day, &closure).kind == clash_Answer_no_conflict);  // refused
+  show(!clash_unbook(&day, &lecture).is_some);                        // done
+  show(close_room(&day, &closure).kind == clash_Answer_no_conflict);  // done
+
+  // A late cancellation leaves no hole. Cancelling the closure opens the room again.
+  show(!clash_unbook(&day, &lecture).is_some);  // refused
+  show(!clash_unbook(&day, &closure).is_some);  // done
+}
+```
+The closure is refused with an `overlap` while any of its slots is booked. Once it's accepted, it has ended any booking that was freed there by hand. Like any booking, it then counts towards the cap, and its building counts for its neighbours' travel.
 
 ## Speed
 hosts/c/campus.c is the load that it's tuned on: 2 million drags over the days of 2,000 resources, which make 400 million checks. Build it as you would the small caller. On a shared 2.1 GHz Xeon it takes about 5.5 s, of which about 2 s is the calendar's own work. Checks at scattered positions take two to three times as long as those that follow a pointer.
@@ -253,7 +294,7 @@ rules.stet defines the terms that the proofs use, and proved.stet has the proofs
 `stet test --scripts` builds a release, and runs the callers in hosts/c/ on it. They test:
 - The machine code. Every call but `clash_split` is compared with a slot-by-slot model in C, on a million generated requests and on every range of an empty day and a full one. Long runs of bookings and cancellations, and of moves and splits among three days, are compared with plain lists. So are runs of all four with slots freed and marked by hand in between. The campus load is compared with a checksum.
 - That `clash_try_drag` and `clash_drag` give the same answer and don't abort, over the booking's own day, another day or an exact copy. The long runs of moves go through them.
-- The drag, the split and the way to load saved bookings that are shown above.
+- The drag, the split, the closure and the way to load saved bookings that are shown above.
 - The struct layout as C sees it, and the largest travel table, if the machine can map 8 GB.
 - That several threads can check one day at once.
 - That the header says all six calls finish, with no panic or heap use, and that the archive imports no allocator.

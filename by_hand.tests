@@ -4,7 +4,7 @@ import ./clash { book, check, move, split, try_move, unbook }
 import ./helpers {
   accept, booking_in, conflict, day_with, half_day_in, loaded, numbered, place, three_buildings,
 }
-import ./schedule { Booking, Day }
+import ./schedule { Answer, Booking, Day, TravelTable }
 
 fn mark_by_hand(edit day: Day, start: Int, length: Int) {
   for slot in start..start + length {
@@ -88,6 +88,30 @@ test "a booking that hasn't ended is held whenever its slots are booked, and a r
   mark_by_hand(edit day, 96, 48)
   expect unbook(edit day, numbered(1, 108, 12)) is none
   expect day.booked == day_with([booking_in(0, 96, 12), booking_in(0, 120, 24)]).booked
+}
+
+// This is README.md's way to close a room.
+fn close_room(edit day: Day, closure: Booking) -> Answer {
+  cap = replace(edit day.daily_cap, 288)
+  answer = book(edit day, closure, TravelTable { building_count: 3, slots: [0; 9] })
+  day.daily_cap = cap
+  answer
+}
+
+test "a closure that's booked can't be holed by a late cancellation" {
+  (lecture, closure) = (numbered(1, 108, 12), numbered(9, 96, 48))
+  var day = day_with([], daily_cap: 12)
+  accept(edit day, [lecture])
+  before = day
+  expect close_room(edit day, closure) == conflict(:overlap, 108)
+  expect day == before
+
+  free_by_hand(edit day, 108, 12)
+  expect close_room(edit day, closure) == :no_conflict
+  expect_not_booked(day, lecture)
+  expect check(day, lecture, three_buildings()) == conflict(:overlap, 108)
+  expect unbook(edit day, closure) is none
+  expect day.booked == day_with([]).booked
 }
 
 test "a booking that's moved within its day ends those that it lands on, and no others" {

@@ -21,6 +21,7 @@ check_shown() {
 
 check_shown Moving drag
 check_shown Splitting split
+check_shown Closing close
 
 # run_callers FOLDER [FILE.c] builds each caller in FOLDER, with FILE.c linked in, and runs it.
 run_callers() {
@@ -30,12 +31,12 @@ run_callers() {
   mkdir -p "$folder"
 
   # Callers link the archive alone, as README.md says, so don't add clash_rt.c here.
-  for program in calendar drag split campus tests model; do
+  for program in calendar drag split close campus tests model; do
     cc -O2 -Wall -Wextra -Werror -pthread -iquote dist/c -iquote include "hosts/c/$program.c" "$@" \
       dist/c/libclash.a -o "$folder/$program"
   done
 
-  for program in calendar drag split campus; do
+  for program in calendar drag split close campus; do
     "$folder/$program" > "$folder/$program.txt"
     diff "hosts/c/$program.expected" "$folder/$program.txt"
   done

@@ -1,0 +1,6 @@
+done
+refused
+done
+done
+refused
+done
