@@ -113,6 +113,8 @@ The answer is the first of these that applies.
 2. Whatever stops a new booking in the new place, as if the old one were gone. Only the cap of the day that it lands on matters.
 3. `strands_neighbours`, if the booking would no longer be between the nearest booked slots before and after it, and the gap between those is shorter than the journey from one's building to the other's. Its slot is the later neighbour's first, **on the day that's being left**. If the two would meet and either's building isn't in the table, the answer is `unknown_neighbour_building`.
 
+**A late repeat of a move can undo later work,** even if every booking has its own id. Move id 1 from slot 108 to slot 200, and back. A repeat of the first request then succeeds, since nothing tells it from a new one. So discard repeats before they reach the library.
+
 `clash_try_move` and `clash_move` take a slice as their third argument, which is empty for a move within one day and otherwise holds the other day. Any days after the first are ignored. **Never put the booking's own day in it:** `clash_try_move` would take it for a second day that has the same bookings, and `clash_move` would abort.
 
 ## Splitting
@@ -154,6 +156,8 @@ The answer is the first of these that applies.
 2. `invalid` with `bad_slot_range`, if the slot is outside the booking or would leave a part with no slots.
 3. The conflict `too_short_for_half_day`, if the booking is a half day and a part would have fewer than 48 slots. Its slot is where the first such part begins. So **a half day needs at least 96 slots to be split.**
 4. `no_conflict`, even on a day that's over its cap or short of travel time.
+
+**If both parts have the same id, a repeated cancellation of one can free the other.** That happens if the other has since moved into its place, and nothing tells the repeat from a new request. So give the second part an id of its own.
 
 ## Cancelling
 You choose each booking's `id`, from 0 to 4,294,967,295. If you set none it's 0, which is an id like any other. Ids may repeat, and never change the answer to `clash_check` or `clash_book`.

@@ -219,6 +219,14 @@ test "a booking at either end of the day has one neighbour, whose building doesn
   expect try_move(day, booking, [day_with([])], place(0, 288), campus()) == :no_conflict
 }
 
+test "a late repeat of a move that was undone is taken for a new request" {
+  var day = loaded([numbered(1, 108, 12)])
+  expect shift(edit day, numbered(1, 108, 12), place(200, 12)) == :no_conflict
+  expect shift(edit day, numbered(1, 200, 12), place(108, 12)) == :no_conflict
+  expect shift(edit day, numbered(1, 108, 12), place(200, 12)) == :no_conflict
+  expect day.booked == day_with([booking_in(0, 200, 12)]).booked
+}
+
 test "only the first other day counts" {
   var day = loaded([numbered(1, 100, 10)]), others = [day_with([]), day_with([], daily_cap: 0)]
   expect drop(edit day, numbered(1, 100, 10), edit others, place(0, 10)) == :no_conflict

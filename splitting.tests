@@ -112,3 +112,14 @@ test "a booking with a slot that was freed by hand can't be split" {
   day.booked = day_with([booking_in(0, 100, 19)]).booked
   expect cut(edit day, numbered(1, 100, 20), 110) == :invalid(:not_booked)
 }
+
+test "a repeated cancellation frees the other part if that has its id and has taken its place" {
+  second_id: BookingId = each(1, 2)
+  second = numbered(second_id, 120, 12)
+  var day = loaded([numbered(1, 108, 24)]), no_other_day = List<Day>()
+  expect cut(edit day, numbered(1, 108, 24), 120, second_id) == :no_conflict
+  expect unbook(edit day, second) is none
+  expect move(edit day, numbered(1, 108, 12), edit no_other_day, place(120, 12), three_buildings())
+    == :no_conflict
+  expect unbook(edit day, second) == if second_id == 1 { none } else { some(:not_booked) }
+}
