@@ -1,7 +1,7 @@
 # Notes
 
 ## Open questions
-- May a half day be split into a part of fewer than 48 slots? The ticket lists no such refusal, but it says that both parts are what the booking was, so they're half days, and rule 2 forbids a short one. For now that split is refused as `too_short_for_half_day`, so a half day needs at least 96 slots to be split. The other choice is to let a short part become an ordinary booking, which would let anyone get under the minimum by splitting and then cancelling a part.
+None.
 
 ## Rules that must always hold
 1. No slot is booked twice, and accepting a booking never disturbs another that's held.

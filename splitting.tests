@@ -92,6 +92,12 @@ test "a half day isn't split into a part of fewer than 48 slots" {
   expect cut(edit day, numbered(0, 0, 96), 48) == :no_conflict
 }
 
+test "a half day of 95 slots is one short of being split" {
+  var day = loaded([Booking { ..half_day_in(0, 96, 95), id: 1 }])
+  expect cut(edit day, numbered(1, 96, 95), 143) == conflict(:too_short_for_half_day, 96)
+  expect cut(edit day, numbered(1, 96, 95), 144) == conflict(:too_short_for_half_day, 144)
+}
+
 test "both parts have the booking's half-day flag, and not the request's or an earlier booking's" {
   is_half_day = each(false, true)
   earlier = Booking { ..numbered(9, 148, 48), is_half_day: not is_half_day }
