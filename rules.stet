@@ -428,7 +428,6 @@ spec fn is_cut_at(before: Day, booking: Booking, after: Day) -> Bool {
   }
 }
 
-// The bookings that a new one ends weren't held, since its slots were free.
 pub proof fn adding_ends_others(before: Day, booking: Booking, after: Day) {
   require remembers(after, booking), is_cut_at(before, booking, after)
   require is_added(before, booking, after)
@@ -437,6 +436,7 @@ pub proof fn adding_ends_others(before: Day, booking: Booking, after: Day) {
     holds(after, other) == (holds(before, other) or is_named_alike(other, booking))
   } by {
     if share_a_slot(other, booking) and is_inside_day(other) {
+      // A booking that the new one ends wasn't held, since the first slot that they share was free.
       prove not has_slot(before.booked, max(other.start, booking.start))
     }
   }
