@@ -291,7 +291,7 @@ The limits:
 rules.stet defines the terms that the proofs use, and proved.stet has the proofs about a series of calls.
 
 ## What's checked at run time
-- The header aborts the program if another argument overlaps a day that's being changed, or if the table's size is 2^48 or more. It goes by the size that C gives, which counts entries. So if you give it in bytes, `clash_check` answers `bad_travel_table`, but `clash_book` and `clash_move` may abort.
+- The header aborts the program if another argument overlaps a day that's being changed, or if the table's size is 2^48 or more. It goes by the size that C gives, which counts entries. So if you give it in bytes, `clash_check` answers `bad_travel_table`, but `clash_book`, `clash_move` and `clash_drag` may abort.
 - `clash_book` and `clash_move` test again that an accepted booking is inside the day. That's proved never to fail.
 
 ## What's only tested
