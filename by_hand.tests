@@ -2,7 +2,8 @@
 
 import ./clash { book, check, move, split, try_move, unbook }
 import ./helpers {
-  accept, booking_in, conflict, day_with, half_day_in, loaded, numbered, place, three_buildings,
+  accept, booking_in, conflict, day_with, drop, half_day_in, loaded, numbered, place, shift,
+  three_buildings,
 }
 import ./schedule { Answer, Booking, Day, TravelTable }
 
@@ -112,6 +113,67 @@ test "a closure that's booked can't be holed by a late cancellation" {
   expect check(day, lecture, three_buildings()) == conflict(:overlap, 108)
   expect unbook(edit day, closure) is none
   expect day.booked == day_with([]).booked
+}
+
+test "a closure counts towards the cap, and its building counts for travel" {
+  var day = day_with([], daily_cap: 60)
+  expect close_room(edit day, numbered(9, 96, 48)) == :no_conflict
+  expect check(day, booking_in(1, 146, 6), three_buildings())
+    == conflict(:missing_travel_buffer, 146)
+  expect check(day, booking_in(1, 147, 13), three_buildings()) == conflict(:daily_cap_exceeded, 159)
+  expect check(day, booking_in(1, 147, 12), three_buildings()) == :no_conflict
+}
+
+test "a building that's changed by hand counts at that end of the booking, which is still held" {
+  var day = loaded([numbered(1, 100, 10)])
+  day.buildings[109] = 2
+  expect check(day, booking_in(0, 121, 2), three_buildings())
+    == conflict(:missing_travel_buffer, 121)
+  expect check(day, booking_in(0, 122, 2), three_buildings()) == :no_conflict
+  expect check(day, booking_in(0, 98, 2), three_buildings()) == :no_conflict
+  expect unbook(edit day, numbered(1, 100, 10)) is none
+  expect day.booked == day_with([]).booked
+}
+
+test "the slots that an ended booking leaves behind are still a neighbour" {
+  var day = loaded([numbered(1, 100, 10, 1)])
+  free_by_hand(edit day, 100, 2)
+  accept(edit day, [numbered(2, 100, 2, 1)])
+  expect unbook(edit day, numbered(2, 100, 2)) is none
+  expect day.booked == day_with([booking_in(1, 102, 8)]).booked
+  expect check(day, booking_in(0, 98, 2), three_buildings()) == conflict(:missing_travel_buffer, 99)
+  expect check(day, booking_in(0, 97, 2), three_buildings()) == :no_conflict
+  expect shift(edit day, numbered(1, 100, 10), place(200, 10)) == :invalid(:not_booked)
+}
+
+test "a move that's refused for its old neighbours ends nothing where it would have landed" {
+  stop = numbered(2, 113, 2, 1)
+  var day = day_with([]), other = [loaded([numbered(4, 50, 12)])]
+  accept(edit day, [numbered(1, 100, 10), stop, numbered(3, 116, 10, 2)])
+  free_by_hand(edit other[0], 50, 12)
+  expect drop(edit day, stop, edit other, place(54, 2, 1)) == conflict(:strands_neighbours, 116)
+
+  mark_by_hand(edit other[0], 50, 12)
+  expect unbook(edit other[0], numbered(4, 50, 12)) is none
+  expect other[0].booked == day_with([]).booked
+}
+
+test "one part of a split ends without the other" {
+  var day = loaded([numbered(1, 108, 24)])
+  expect split(edit day, numbered(1, 108, 24), 120, 2) == :no_conflict
+  free_by_hand(edit day, 120, 2)
+  accept(edit day, [numbered(3, 120, 2)])
+  expect unbook(edit day, numbered(2, 120, 12)) == :not_booked
+  expect unbook(edit day, numbered(1, 108, 12)) is none
+  expect day.booked == day_with([booking_in(0, 120, 12)]).booked
+}
+
+test "a half day that's freed and marked again is still a half day" {
+  var day = loaded([Booking { ..half_day_in(0, 96, 48), id: 5 }])
+  free_by_hand(edit day, 96, 48)
+  mark_by_hand(edit day, 96, 48)
+  expect shift(edit day, numbered(5, 96, 48), place(96, 47))
+    == conflict(:too_short_for_half_day, 96)
 }
 
 test "a booking that's moved within its day ends those that it lands on, and no others" {

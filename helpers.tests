@@ -1,4 +1,4 @@
-import ./clash { book }
+import ./clash { book, move, try_move }
 import ./schedule {
   Answer, Booking, BookingId, Building, ConflictKind, Conflict, Day, Place, Slot, TravelTable,
 }
@@ -68,4 +68,29 @@ pub fn accept(edit day: Day, bookings: [Booking]) {
   for booking in bookings {
     expect book(edit day, booking, three_buildings()) == :no_conflict
   }
+}
+
+// Tries the move and then makes it. The answers have to agree, and a refusal has to change nothing.
+pub fn drop(
+  edit day: Day,
+  booking: Booking,
+  edit other_day: [Day],
+  to: Place,
+  travel: TravelTable = three_buildings(),
+) -> Answer {
+  before = (day, copy other_day)
+  answer = try_move(day, booking, other_day, to, travel)
+  expect move(edit day, booking, edit other_day, to, travel) == answer
+  if answer is not :no_conflict { expect (day, copy other_day) == before }
+  answer
+}
+
+pub fn shift(
+  edit day: Day,
+  booking: Booking,
+  to: Place,
+  travel: TravelTable = three_buildings(),
+) -> Answer {
+  var no_other_day = List<Day>()
+  drop(edit day, booking, edit no_other_day, to, travel)
 }

@@ -1,35 +1,10 @@
-import ./clash { book, check, move, try_move, unbook }
+import ./clash { check, try_move, unbook }
 import ./helpers {
-  accept, booking_in, campus, conflict, day_with, half_day_in, loaded, numbered, place, projector,
-  three_buildings,
+  accept, booking_in, campus, conflict, day_with, drop, half_day_in, loaded, numbered, place,
+  projector, shift, three_buildings,
 }
 import ./plain
-import ./schedule { Answer, Booking, Building, Day, Place, Slot, TravelTable }
-
-// Tries the move and then makes it. The answers have to agree, and a refusal has to change nothing.
-fn drop(
-  edit day: Day,
-  booking: Booking,
-  edit other_day: [Day],
-  to: Place,
-  travel: TravelTable = three_buildings(),
-) -> Answer {
-  before = (day, copy other_day)
-  answer = try_move(day, booking, other_day, to, travel)
-  expect move(edit day, booking, edit other_day, to, travel) == answer
-  if answer is not :no_conflict { expect (day, copy other_day) == before }
-  answer
-}
-
-fn shift(
-  edit day: Day,
-  booking: Booking,
-  to: Place,
-  travel: TravelTable = three_buildings(),
-) -> Answer {
-  var no_other_day = List<Day>()
-  drop(edit day, booking, edit no_other_day, to, travel)
-}
+import ./schedule { Booking, Building, Day, Slot, TravelTable }
 
 test "a booking moves over its own slots, which don't count against the cap" {
   var day = day_with([], daily_cap: 12)
@@ -106,6 +81,14 @@ test "a stop on the way can't leave until its neighbours have time without it" {
     == conflict(:strands_neighbours, 121)
   expect shift(edit day, numbered(3, 121, 10), place(122, 10, 2)) == :no_conflict
   expect shift(edit day, numbered(2, 114, 1), place(200, 2, 1)) == :no_conflict
+}
+
+test "a booking at the end of the day is a neighbour on that day, and not on the next" {
+  booking = numbered(2, 100, 12, 2)
+  var day = day_with([]), next_day = [day_with([])]
+  accept(edit day, [numbered(1, 276, 12), booking])
+  expect shift(edit day, booking, place(264, 12, 2)) == conflict(:missing_travel_buffer, 264)
+  expect drop(edit day, booking, edit next_day, place(0, 12, 2)) == :no_conflict
 }
 
 test "an old neighbour that isn't in the table stops a move, but not a cancellation" {

@@ -1,6 +1,7 @@
 import ./clash { check, move, split, try_move, unbook }
 import ./helpers {
-  accept, booking_in, conflict, day_with, half_day_in, loaded, numbered, place, three_buildings,
+  accept, booking_in, conflict, day_with, drop, half_day_in, loaded, numbered, place, shift,
+  three_buildings,
 }
 import ./schedule { Answer, Booking, BookingId, Day }
 
@@ -111,6 +112,24 @@ test "both parts have the booking's half-day flag, and not the request's or an e
     expect try_move(day, piece, [], place(piece.start, 47), three_buildings())
       == if is_half_day { conflict(:too_short_for_half_day, piece.start) } else { :no_conflict }
   }
+}
+
+test "the second part of a half day takes its id and its flag to another day" {
+  id: BookingId = 4_294_967_295
+  var day = day_with([]), other = [Day { resource: 8, daily_cap: 288 }]
+  accept(edit day, [Booking { ..half_day_in(0, 96, 96), id: 1 }])
+  expect cut(edit day, numbered(1, 96, 96), 144, second_id: id) == :no_conflict
+  expect drop(edit day, numbered(id, 144, 48), edit other, place(241, 47, resource: 8))
+    == conflict(:too_short_for_half_day, 241)
+  expect drop(edit day, numbered(id, 144, 48), edit other, place(240, 48, resource: 8))
+    == :no_conflict
+
+  moved = Booking { ..numbered(id, 240, 48), resource: 8 }
+  expect shift(edit other[0], moved, place(240, 47, resource: 8))
+    == conflict(:too_short_for_half_day, 240)
+  expect unbook(edit other[0], moved) is none
+  expect other[0].booked == day_with([]).booked
+  expect day.booked == day_with([booking_in(0, 96, 48)]).booked
 }
 
 test "a booking with a slot that was freed by hand can't be split" {

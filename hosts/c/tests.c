@@ -238,6 +238,19 @@ static void test_a_copy_of_a_day_is_another_day(void) {
   assert(has_only(&day, 0, 0, 0, 0) && has_only(&copy, 100, 120, 0, 0));
 }
 
+static void test_a_day_saved_as_the_older_struct_has_no_half_days(void) {
+  clash_Day day = {.resource = 7, .daily_cap = 288}, older = {0};
+  const clash_Booking half_day = {.resource = 7, .id = 5, .start = 96, .length = 48, .is_half_day = true};
+  assert(clash_book(&day, &half_day, &wider_campus).kind == clash_Answer_no_conflict);
+  memset(&day.booked, 0, sizeof day.booked);
+  for (int slot = 96; slot < 144; slot++) mark(&day, slot, 0);
+
+  const clash_Place shorter = {.resource = 7, .start = 96, .length = 47};
+  assert(is_conflict(drag(&day, &half_day, &day, shorter), clash_ConflictKind_too_short_for_half_day, 96));
+  memcpy(&older, &day, 1848);
+  assert(drag(&older, &half_day, &older, shorter).kind == clash_Answer_no_conflict);
+}
+
 static void test_a_move_that_makes_no_sense_is_answered(void) {
   clash_Day day = {.daily_cap = 288}, other = day;
   clash_Booking booking = {.length = clash_slots_per_day};
@@ -365,6 +378,7 @@ int main(void) {
   test_a_split_that_makes_no_sense_is_answered();
   test_a_drag_over_its_own_day_is_a_move_within_it();
   test_a_copy_of_a_day_is_another_day();
+  test_a_day_saved_as_the_older_struct_has_no_half_days();
   test_a_move_that_makes_no_sense_is_answered();
   test_nonsense_is_answered();
   test_the_largest_travel_table();
