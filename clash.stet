@@ -82,21 +82,10 @@ inline fn check_among(booked: Bitmap, day: Day, booking: Booking, travel: Travel
 // whose slots it takes after they were freed by hand. Any other answer leaves the day as it was.
 export fn book(edit day: Day, booking: Booking, travel: TravelTable) -> Answer {
   claim result == check(old day, booking, travel)
-  claim if result is :no_conflict { rules.is_added(old day, booking, day) } else { day == old day }
-  claim every other: Booking {
-    rules.holds(day, other)
-      == (rules.holds(old day, other)
-        or (result is :no_conflict and rules.is_named_alike(other, booking)))
-  }
-
-  claim if result is :no_conflict { rules.remembers_change(old day, none, booking, day) }
-  claim every slot in 0..slots_per_day {
-    rules.has_slot(day.half_days, slot)
-      == if result is :no_conflict and slot == booking.start {
-        booking.is_half_day
-      } else {
-        rules.has_slot(old day.half_days, slot)
-      }
+  claim if result is :no_conflict {
+    rules.is_changed(old day, none, booking, day)
+  } else {
+    day == old day
   }
 
   // These three judge the day that's left, and not the test that the booking passed.
@@ -130,28 +119,10 @@ export fn unbook(edit day: Day, booking: Booking) -> Problem? {
   claim (result is none) == (booking.resource == day.resource and rules.holds(old day, booking))
   claim if result is some(problem) {
     day == old day and problem == rules.why_not_held(day, booking)
+  } else {
+    rules.is_changed(old day, booking, none, day) and day.ids == old day.ids
   }
 
-  claim day == Day {
-    ..old day,
-    booked: day.booked,
-    first_slots: day.first_slots,
-    last_slots: day.last_slots,
-  }
-
-  claim every slot in 0..slots_per_day {
-    rules.has_slot(day.booked, slot)
-      == (rules.has_slot(old day.booked, slot)
-        and not (result is none and rules.covers(booking, slot)))
-  }
-
-  claim every other: Booking {
-    rules.holds(day, other)
-      == (rules.holds(old day, other)
-        and not (result is none and rules.is_named_alike(other, booking)))
-  }
-
-  claim if result is none { rules.remembers_change(old day, booking, none, day) }
   claim never allocates
   claim never frees
 
@@ -241,12 +212,9 @@ export fn move(
     day == old day and other_day == old other_day
   } else if other_day.is_empty() {
     rules.is_changed(old day, booking, arrived, day)
-      and rules.remembers_change(old day, booking, arrived, day)
   } else {
     rules.is_changed(old day, booking, none, day)
-      and rules.remembers_change(old day, booking, none, day)
       and rules.is_changed((old other_day)[0], none, arrived, other_day[0])
-      and rules.remembers_change((old other_day)[0], none, arrived, other_day[0])
       and other_day[1..] == (old other_day)[1..]
   }
 
@@ -297,23 +265,6 @@ export fn split(edit day: Day, booking: Booking, at: Int, second_id: BookingId) 
     day == old day
   }
 
-  claim if result is :no_conflict {
-    every other: Booking {
-      rules.remembers(day, other)
-        == ((rules.remembers(old day, other) and not rules.is_named_alike(other, booking))
-          or rules.is_part(other, booking, at, second_id))
-    }
-  }
-
-  // No slot is taken, freed or put in another building, so the day's journeys are as they were.
-  claim day == Day {
-    ..old day,
-    first_slots: day.first_slots,
-    last_slots: day.last_slots,
-    ids: day.ids,
-    half_days: day.half_days,
-  }
-
   // This judges the day that's left, and not the tests that the split passed.
   claim every other: Booking {
     if rules.holds_short_half_day(day, other) { rules.holds_short_half_day(old day, other) }
@@ -338,7 +289,7 @@ export fn split(edit day: Day, booking: Booking, at: Int, second_id: BookingId) 
 
   // An earlier booking that began at this slot may have left its flag behind.
   bitmap.set_range(edit day.half_days, at, at + 1, is_half_day)
-  proof rules.differ_by_one_split(old day, booking, at, second_id, day)
+  proof rules.splitting_replaces_one(old day, booking, at, second_id, day)
   :no_conflict
 }
 

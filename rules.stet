@@ -207,22 +207,6 @@ pub spec fn has_time_around(day: Day, booking: Booking, travel: TravelTable) -> 
   }
 }
 
-// `after` is `before` with the booking added, in slots that were free.
-pub spec fn is_added(before: Day, booking: Booking, after: Day) -> Bool {
-  after.resource == before.resource
-    and after.daily_cap == before.daily_cap
-    and every slot in 0..288 {
-      if covers(booking, slot) {
-        not has_slot(before.booked, slot)
-          and has_slot(after.booked, slot)
-          and after.buildings[slot] == booking.building
-      } else {
-        has_slot(after.booked, slot) == has_slot(before.booked, slot)
-          and after.buildings[slot] == before.buildings[slot]
-      }
-    }
-}
-
 // The day has a booking with this id, start and length that hasn't ended, though its slots may have
 // been freed by hand.
 pub spec fn remembers(day: Day, booking: Booking) -> Bool {
@@ -245,19 +229,6 @@ pub spec fn holds(day: Day, booking: Booking) -> Bool {
 
 pub spec fn share_a_slot(one: Booking, other: Booking) -> Bool {
   one.start < end_of(other) and other.start < end_of(one)
-}
-
-// `after` remembers the same bookings as `before`, except that one is gone and one is added, where
-// either may be none. The one that's added has ended any others that had one of its slots.
-pub spec fn remembers_change(before: Day, gone: Booking?, added: Booking?, after: Day) -> Bool {
-  every other: Booking {
-    remembers(after, other)
-      == if added is some(one) and share_a_slot(other, one) {
-        is_named_alike(other, one)
-      } else {
-        remembers(before, other) and not (gone is some(one) and is_named_alike(other, one))
-      }
-  }
 }
 
 // The first reason to refuse a request that doesn't name one of the day's bookings.
@@ -330,31 +301,43 @@ pub spec fn is_right_for_neighbours(
 }
 
 // `after` is `before` with one booking gone and one added in free slots, where either may be none.
-// Every other booking keeps its slots, its building, its id and its half-day flag.
+// This is what booking, cancelling and moving each do to a day.
 pub spec fn is_changed(before: Day, gone: Booking?, added: Booking?, after: Day) -> Bool {
-  has_changed_slots(before, gone, added, after) and every other: Booking {
-    holds(after, other)
-      == ((holds(before, other) and not (gone is some(one) and is_named_alike(other, one)))
-        or (added is some(one) and is_named_alike(other, one)))
-  }
+  has_changed_slots(before, gone, added, after) and has_changed_bookings(before, gone, added, after)
 }
 
-spec fn has_changed_slots(before: Day, gone: Booking?, added: Booking?, after: Day) -> Bool {
+// Every other slot is as it was, with its building and the flag of any booking that begins there.
+pub spec fn has_changed_slots(before: Day, gone: Booking?, added: Booking?, after: Day) -> Bool {
   after.resource == before.resource
     and after.daily_cap == before.daily_cap
-    and every slot in 0..288 {
+    and (every slot in 0..288 {
       stays = has_slot(before.booked, slot) and not (gone is some(one) and covers(one, slot))
       if added is some(one) and covers(one, slot) {
-        not stays
-          and has_slot(after.booked, slot)
-          and after.buildings[slot] == one.building
-          and has_slot(after.half_days, one.start) == one.is_half_day
+        not stays and has_slot(after.booked, slot) and after.buildings[slot] == one.building
       } else {
-        has_slot(after.booked, slot) == stays
-          and after.buildings[slot] == before.buildings[slot]
-          and has_slot(after.half_days, slot) == has_slot(before.half_days, slot)
+        has_slot(after.booked, slot) == stays and after.buildings[slot] == before.buildings[slot]
       }
+    })
+    and every slot in 0..288 {
+      has_slot(after.half_days, slot)
+        == if added is some(one) and slot == one.start {
+          one.is_half_day
+        } else {
+          has_slot(before.half_days, slot)
+        }
     }
+}
+
+// Every other booking that was held still is. One that wasn't held ends if the added one has any of
+// its slots.
+spec fn has_changed_bookings(before: Day, gone: Booking?, added: Booking?, after: Day) -> Bool {
+  every other: Booking {
+    is_gone = gone is some(one) and is_named_alike(other, one)
+    is_added = added is some(one) and is_named_alike(other, one)
+    is_ended = is_gone or (added is some(one) and share_a_slot(other, one))
+    holds(after, other) == (is_added or (holds(before, other) and not is_gone))
+      and remembers(after, other) == (is_added or (remembers(before, other) and not is_ended))
+  }
 }
 
 // The first reason to refuse a split, or no_conflict if there's none.
@@ -380,7 +363,8 @@ pub spec fn is_part(other: Booking, booking: Booking, at: Int, second_id: Bookin
 }
 
 // `after` is `before` with two parts in place of the booking, each with its half-day flag. Every
-// other booking keeps its slots, its id and its flag.
+// other booking keeps its slots, its id and its flag. No slot is taken, freed or put in another
+// building, so the day's journeys are as they were.
 pub spec fn is_split(
   before: Day,
   booking: Booking,
@@ -388,40 +372,48 @@ pub spec fn is_split(
   second_id: BookingId,
   after: Day,
 ) -> Bool {
-  (every other: Booking {
-    holds(after, other)
-      == ((holds(before, other) and not is_named_alike(other, booking))
-        or is_part(other, booking, at, second_id))
-  })
+  after.resource == before.resource
+    and after.daily_cap == before.daily_cap
+    and after.booked == before.booked
+    and after.buildings == before.buildings
+    and has_split_bookings(before, booking, at, second_id, after)
     and every slot in 0..288 {
       has_slot(after.half_days, slot)
         == has_slot(before.half_days, if slot == at { booking.start } else { slot })
     }
 }
 
+spec fn has_split_bookings(
+  before: Day,
+  booking: Booking,
+  at: Int,
+  second_id: BookingId,
+  after: Day,
+) -> Bool {
+  every other: Booking {
+    is_gone = is_named_alike(other, booking)
+    is_added = is_part(other, booking, at, second_id)
+    holds(after, other) == (is_added or (holds(before, other) and not is_gone))
+      and remembers(after, other) == (is_added or (remembers(before, other) and not is_gone))
+  }
+}
+
 pub spec fn holds_short_half_day(day: Day, booking: Booking) -> Bool {
   holds(day, booking) and has_slot(day.half_days, booking.start) and booking.length < 48
 }
 
-// Outside the booking's slots, the two days have the same bookings in the same places.
+// `first` is a first slot before `slot`, and has no last slot before `slot` to go with it.
+spec fn is_open_at(day: Day, first: Int, slot: Int) -> Bool {
+  first < slot and has_slot(day.first_slots, first) and is_free(day.last_slots, first, slot)
+}
+
+// Outside the booking's slots, the two days have the same first slots, last slots and ids, except
+// that `after` may have lost first slots that were open at the booking's start.
 spec fn is_same_elsewhere(before: Day, booking: Booking, after: Day) -> Bool {
   every slot in 0..288 {
     if not covers(booking, slot) {
-      has_slot(after.booked, slot) == has_slot(before.booked, slot)
-        and has_slot(after.first_slots, slot) == has_slot(before.first_slots, slot)
-        and has_slot(after.last_slots, slot) == has_slot(before.last_slots, slot)
-        and after.ids[slot] == before.ids[slot]
-    }
-  }
-}
-
-// The booking's slots have been given to it or cleared. Before them, `after` has lost just the
-// first slots that had no last slot until the booking's start. Everything else is as it was.
-spec fn is_cut_at(before: Day, booking: Booking, after: Day) -> Bool {
-  every slot in 0..288 {
-    if not covers(booking, slot) {
-      is_open = slot < booking.start and is_free(before.last_slots, slot, booking.start)
-      has_slot(after.first_slots, slot) == (has_slot(before.first_slots, slot) and not is_open)
+      (has_slot(after.first_slots, slot) == has_slot(before.first_slots, slot)
+          or is_open_at(before, slot, booking.start))
         and has_slot(after.last_slots, slot) == has_slot(before.last_slots, slot)
         and after.ids[slot] == before.ids[slot]
     }
@@ -429,27 +421,33 @@ spec fn is_cut_at(before: Day, booking: Booking, after: Day) -> Bool {
 }
 
 pub proof fn adding_ends_others(before: Day, booking: Booking, after: Day) {
-  require remembers(after, booking), is_cut_at(before, booking, after)
-  require is_added(before, booking, after)
-  claim remembers_change(before, none, booking, after)
-  claim every other: Booking {
-    holds(after, other) == (holds(before, other) or is_named_alike(other, booking))
+  require remembers(after, booking), is_same_elsewhere(before, booking, after)
+  require has_changed_slots(before, none, booking, after)
+  claim has_changed_bookings(before, none, booking, after)
+
+  // A booking that the new one ends wasn't held, since the first slot that they share was free.
+  prove every other: Booking {
+    if share_a_slot(other, booking) { not holds(before, other) }
   } by {
     if share_a_slot(other, booking) and is_inside_day(other) {
-      // A booking that the new one ends wasn't held, since the first slot that they share was free.
       prove not has_slot(before.booked, max(other.start, booking.start))
     }
+  }
+
+  prove every other: Booking {
+    if not share_a_slot(other, booking) { remembers(after, other) == remembers(before, other) }
   }
 }
 
 pub proof fn removing_ends_one(before: Day, booking: Booking, after: Day) {
-  require remembers(before, booking), is_cut_at(before, booking, after)
+  require remembers(before, booking), is_same_elsewhere(before, booking, after)
+  require has_changed_slots(before, booking, none, after)
   require is_free(after.first_slots, booking.start, end_of(booking))
-  claim remembers_change(before, booking, none, after)
+  require every first in 0..288 { not is_open_at(after, first, booking.start) }
+  claim has_changed_bookings(before, booking, none, after)
 }
 
-// One day holds the booking, and the other holds its two parts. They differ in no other booking.
-pub proof fn differ_by_one_split(
+pub proof fn splitting_replaces_one(
   before: Day,
   booking: Booking,
   at: Int,
@@ -457,20 +455,16 @@ pub proof fn differ_by_one_split(
   after: Day,
 ) {
   require holds(before, booking), booking.start < at < end_of(booking)
-  require holds(after, Booking { ..booking, length: at - booking.start })
-  require holds(after, Booking {
+  require remembers(after, Booking { ..booking, length: at - booking.start })
+  require remembers(after, Booking {
     ..booking,
     id: second_id,
     start: at,
     length: end_of(booking) - at,
   })
 
-  require is_same_elsewhere(before, booking, after)
-  claim every other: Booking {
-    holds(after, other)
-      == ((holds(before, other) and not is_named_alike(other, booking))
-        or is_part(other, booking, at, second_id))
-  }
+  require after.booked == before.booked, is_same_elsewhere(before, booking, after)
+  claim has_split_bookings(before, booking, at, second_id, after)
 }
 
 pub proof fn no_slot_is_held_twice(day: Day, one: Booking, other: Booking, slot: Int) {
@@ -479,7 +473,7 @@ pub proof fn no_slot_is_held_twice(day: Day, one: Booking, other: Booking, slot:
 }
 
 pub proof fn adding_raises_total(before: Day, booking: Booking, after: Day) {
-  require is_inside_day(booking), is_added(before, booking, after)
+  require is_inside_day(booking), has_changed_slots(before, none, booking, after)
   claim booked_total(after) == booked_total(before) + booking.length
 
   prove every end in 0..289 {
@@ -494,7 +488,7 @@ pub proof fn adding_keeps_travelable(
   after: Day,
   travel: TravelTable,
 ) {
-  require is_inside_day(booking), is_added(before, booking, after)
+  require is_inside_day(booking), has_changed_slots(before, none, booking, after)
   require not lacks_buffer(before, booking, travel)
   claim if is_travelable(before, travel) { is_travelable(after, travel) }
 }
