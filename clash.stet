@@ -40,7 +40,7 @@ inline fn check_among(booked: Bitmap, day: Day, booking: Booking, travel: Travel
   (start, end) = (booking.start, booking.start + booking.length)
 
   // One scan finds either an overlap or the next booking.
-  next = bitmap.free_until(booked, start)
+  next = bitmap.next_set(booked, start)
   if next < end { return conflict_at(:overlap, next) }
 
   if booking.is_half_day and end < start + half_day_slots {
@@ -57,7 +57,7 @@ inline fn check_among(booked: Bitmap, day: Day, booking: Booking, travel: Travel
     }
   }
 
-  if bitmap.last_booked(booked, start) is some(previous) {
+  if bitmap.previous_set(booked, start) is some(previous) {
     from = day.buildings[previous]
     if from >= travel.building_count { return :invalid(:unknown_neighbour_building) }
     if from != booking.building
@@ -67,7 +67,7 @@ inline fn check_among(booked: Bitmap, day: Day, booking: Booking, travel: Travel
   }
 
   // This is before `start` if the day is already over its cap, as when the cap was lowered.
-  cap_reached = start + day.daily_cap - (slots_per_day - bitmap.count_free(booked))
+  cap_reached = start + day.daily_cap - (slots_per_day - bitmap.count_clear(booked))
 
   // Testing for the usual answer first keeps the work of naming a conflict off its path.
   if end <= usable_until and end <= cap_reached { return :no_conflict }
@@ -101,10 +101,12 @@ export fn book(edit day: Day, booking: Booking, travel: TravelTable) -> Answer {
     bitmap.set_range(edit day.booked, booking.start, end, true)
     day.buildings[booking.start..end].fill(booking.building)
     end_bookings_open_at(edit day.first_slots, day.last_slots, booking.start)
-    bitmap.set_only(edit day.first_slots, booking.start, end, booking.start)
-    bitmap.set_only(edit day.last_slots, booking.start, end, end - 1)
+    bitmap.set_range(edit day.first_slots, booking.start, end, false)
+    bitmap.set_range(edit day.last_slots, booking.start, end, false)
+    bitmap.set_slot(edit day.first_slots, booking.start, true)
+    bitmap.set_slot(edit day.last_slots, end - 1, true)
     day.ids[booking.start] = booking.id
-    bitmap.set_range(edit day.half_days, booking.start, booking.start + 1, booking.is_half_day)
+    bitmap.set_slot(edit day.half_days, booking.start, booking.is_half_day)
     proof rules.adding_ends_others(old day, booking, day)
     proof rules.adding_raises_total(old day, booking, day)
     proof rules.adding_keeps_travelable(old day, booking, day, travel)
@@ -182,8 +184,8 @@ export simd fn try_move(
   if answer is not :no_conflict { return answer }
 
   // The old neighbours meet if there are both, and the booking is no longer between them.
-  previous = bitmap.last_booked(day.booked, start) else return :no_conflict
-  next = if end < slots_per_day { bitmap.free_until(day.booked, end) } else { slots_per_day }
+  previous = bitmap.previous_set(day.booked, start) else return :no_conflict
+  next = if end < slots_per_day { bitmap.next_set(day.booked, end) } else { slots_per_day }
   if next == slots_per_day { return :no_conflict }
   if other_day.is_empty() and previous < to.start < next { return :no_conflict }
 
@@ -283,12 +285,12 @@ export fn split(edit day: Day, booking: Booking, at: Int, second_id: BookingId) 
     if end < at + half_day_slots { return conflict_at(:too_short_for_half_day, at) }
   }
 
-  bitmap.set_range(edit day.last_slots, at - 1, at, true)
-  bitmap.set_range(edit day.first_slots, at, at + 1, true)
+  bitmap.set_slot(edit day.last_slots, at - 1, true)
+  bitmap.set_slot(edit day.first_slots, at, true)
   day.ids[at] = second_id
 
   // An earlier booking that began at this slot may have left its flag behind.
-  bitmap.set_range(edit day.half_days, at, at + 1, is_half_day)
+  bitmap.set_slot(edit day.half_days, at, is_half_day)
   proof rules.splitting_replaces_one(old day, booking, at, second_id, day)
   :no_conflict
 }
@@ -299,10 +301,10 @@ fn end_bookings_open_at(edit first_slots: Bitmap, last_slots: Bitmap, slot: Slot
   claim every first in 0..slots_per_day {
     rules.has_slot(first_slots, first)
       == (rules.has_slot(old first_slots, first)
-        and not (first < slot and rules.is_free(last_slots, first, slot)))
+        and not (first < slot and rules.is_clear(last_slots, first, slot)))
   }
 
-  from = if bitmap.last_booked(last_slots, slot) is some(last) { last + 1 } else { 0 }
+  from = if bitmap.previous_set(last_slots, slot) is some(last) { last + 1 } else { 0 }
   if from < slot { bitmap.set_range(edit first_slots, from, slot, false) }
 }
 
@@ -333,10 +335,10 @@ inline fn is_held(day: Day, booking: Booking) -> Bool {
 
   (first, last) = (booking.start, booking.start + booking.length - 1)
   day.ids[first] == booking.id
-    and bitmap.is_full(day.booked, first, last + 1)
+    and bitmap.is_all_set(day.booked, first, last + 1)
     and bitmap.is_set(day.first_slots, first)
-    and (first == last or bitmap.free_until(day.first_slots, first + 1) > last)
-    and bitmap.free_until(day.last_slots, first) == last
+    and (first == last or bitmap.next_set(day.first_slots, first + 1) > last)
+    and bitmap.next_set(day.last_slots, first) == last
 }
 
 // `simd` keeps this from being inlined into `book`. If it were, the build would keep no guards at

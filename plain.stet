@@ -1,7 +1,7 @@
 // The clash check, one slot at a time. It's the reference for the word-at-a-time check, so it's
 // written to be obvious, and shares no code with that one.
 
-import ./rules { booked_before, covers, has_slot, holds, is_free, is_next, is_previous }
+import ./rules { booked_before, covers, has_slot, holds, is_clear, is_next, is_previous }
 import ./schedule {
   Answer, Bitmap, Booking, Conflict, Day, Place, Slot, TravelTable, half_day_slots, slots_per_day,
 }
@@ -18,7 +18,7 @@ pub fn check(day: Day, booking: Booking, travel: TravelTable) -> Answer {
 
   start = booking.start
   end = start + booking.length
-  if first_booked(day.booked, start) is some(slot) and slot < end {
+  if next_set(day.booked, start) is some(slot) and slot < end {
     return :conflict(Conflict { kind: :overlap, slot })
   }
 
@@ -28,7 +28,7 @@ pub fn check(day: Day, booking: Booking, travel: TravelTable) -> Answer {
 
   // The booking may use the slots from `arrival` up to `departure`.
   var arrival = 0, departure = slots_per_day
-  if last_booked(day.booked, start) is some(previous) {
+  if previous_set(day.booked, start) is some(previous) {
     from = day.buildings[previous]
     if from >= count { return :invalid(:unknown_neighbour_building) }
     if from != booking.building {
@@ -36,7 +36,7 @@ pub fn check(day: Day, booking: Booking, travel: TravelTable) -> Answer {
     }
   }
 
-  if first_booked(day.booked, start) is some(next) {
+  if next_set(day.booked, start) is some(next) {
     to = day.buildings[next]
     if to >= count { return :invalid(:unknown_neighbour_building) }
     if to != booking.building {
@@ -50,7 +50,7 @@ pub fn check(day: Day, booking: Booking, travel: TravelTable) -> Answer {
     }
   }
 
-  var total = count_booked(day.booked)
+  var total = count_set(day.booked)
   for slot in start..end {
     total += 1
     if total > day.daily_cap {
@@ -88,8 +88,8 @@ pub fn try_move(
   answer = check(other_day.first() else rest, moved, travel)
   if answer is not :no_conflict { return answer }
 
-  previous = last_booked(rest.booked, booking.start) else return :no_conflict
-  next = first_booked(rest.booked, booking.start) else return :no_conflict
+  previous = previous_set(rest.booked, booking.start) else return :no_conflict
+  next = next_set(rest.booked, booking.start) else return :no_conflict
   if other_day.is_empty() and previous < to.start and to.start + to.length <= next {
     return :no_conflict
   }
@@ -140,43 +140,43 @@ pub fn without(day: Day, booking: Booking) -> Day {
   Day { ..day, booked }
 }
 
-// Returns the first booked slot from `start` on.
-pub fn first_booked(booked: Bitmap, start: Slot) -> Slot? {
+// Returns the first slot from `start` on that's set.
+pub fn next_set(bits: Bitmap, start: Slot) -> Slot? {
   claim match result {
-    some(slot) => is_next(booked, slot, start)
-    none => is_free(booked, start, slots_per_day)
+    some(slot) => is_next(bits, slot, start)
+    none => is_clear(bits, start, slots_per_day)
   }
 
   for slot in start..slots_per_day {
-    if is_set(booked, slot) { return slot }
+    if is_set(bits, slot) { return slot }
   }
 
   none
 }
 
-// Returns the last booked slot before `end`.
-pub fn last_booked(booked: Bitmap, end: Slot) -> Slot? {
+// Returns the last slot before `end` that's set.
+pub fn previous_set(bits: Bitmap, end: Slot) -> Slot? {
   claim match result {
-    some(slot) => is_previous(booked, slot, end)
-    none => is_free(booked, 0, end)
+    some(slot) => is_previous(bits, slot, end)
+    none => is_clear(bits, 0, end)
   }
 
   for slot in reverse 0..end {
-    if is_set(booked, slot) { return slot }
+    if is_set(bits, slot) { return slot }
   }
 
   none
 }
 
-pub fn count_booked(booked: Bitmap) -> Int {
-  claim result == booked_before(booked, slots_per_day)
+pub fn count_set(bits: Bitmap) -> Int {
+  claim result == booked_before(bits, slots_per_day)
 
   var count = 0
   for slot in 0..slots_per_day {
-    if is_set(booked, slot) { count += 1 }
+    if is_set(bits, slot) { count += 1 }
   }
 
   count
 }
 
-fn is_set(booked: Bitmap, slot: Slot) -> Bool { (booked[slot / 32] >> (slot % 32)) & 1 == 1 }
+fn is_set(bits: Bitmap, slot: Slot) -> Bool { (bits[slot / 32] >> (slot % 32)) & 1 == 1 }

@@ -5,22 +5,22 @@ import ./schedule {
   Answer, Bitmap, Booking, BookingId, Building, Conflict, Day, Place, Problem, TravelTable,
 }
 
-pub spec fn has_slot(booked: Bitmap, slot: Int) -> Bool {
-  0 <= slot < 288 and has_bit32(booked[slot / 32], slot % 32)
+pub spec fn has_slot(bits: Bitmap, slot: Int) -> Bool {
+  0 <= slot < 288 and has_bit32(bits[slot / 32], slot % 32)
 }
 
-pub spec fn is_free(booked: Bitmap, start: Int, end: Int) -> Bool {
-  every slot in start..end { not has_slot(booked, slot) }
+pub spec fn is_clear(bits: Bitmap, start: Int, end: Int) -> Bool {
+  every slot in start..end { not has_slot(bits, slot) }
 }
 
-// The slot is the last booked one before `end`.
-pub spec fn is_previous(booked: Bitmap, slot: Int, end: Int) -> Bool {
-  slot < end and has_slot(booked, slot) and is_free(booked, slot + 1, end)
+// The slot is the last one before `end` that's set.
+pub spec fn is_previous(bits: Bitmap, slot: Int, end: Int) -> Bool {
+  slot < end and has_slot(bits, slot) and is_clear(bits, slot + 1, end)
 }
 
-// The slot is the first booked one from `start` on.
-pub spec fn is_next(booked: Bitmap, slot: Int, start: Int) -> Bool {
-  start <= slot and has_slot(booked, slot) and is_free(booked, start, slot)
+// The slot is the first one from `start` on that's set.
+pub spec fn is_next(bits: Bitmap, slot: Int, start: Int) -> Bool {
+  start <= slot and has_slot(bits, slot) and is_clear(bits, start, slot)
 }
 
 // The number of booked slots before `end`.
@@ -60,7 +60,7 @@ spec fn is_too_late(day: Day, booking: Booking, travel: TravelTable, slot: Int) 
 }
 
 pub spec fn overlaps(day: Day, booking: Booking) -> Bool {
-  not is_free(day.booked, booking.start, end_of(booking))
+  not is_clear(day.booked, booking.start, end_of(booking))
 }
 
 pub spec fn is_too_short(booking: Booking) -> Bool { booking.is_half_day and booking.length < 48 }
@@ -404,7 +404,7 @@ pub spec fn holds_short_half_day(day: Day, booking: Booking) -> Bool {
 
 // `first` is a first slot before `slot`, and has no last slot before `slot` to go with it.
 spec fn is_open_at(day: Day, first: Int, slot: Int) -> Bool {
-  first < slot and has_slot(day.first_slots, first) and is_free(day.last_slots, first, slot)
+  first < slot and has_slot(day.first_slots, first) and is_clear(day.last_slots, first, slot)
 }
 
 // Outside the booking's slots, the two days have the same first slots, last slots and ids, except
@@ -442,7 +442,7 @@ pub proof fn adding_ends_others(before: Day, booking: Booking, after: Day) {
 pub proof fn removing_ends_one(before: Day, booking: Booking, after: Day) {
   require remembers(before, booking), is_same_elsewhere(before, booking, after)
   require has_changed_slots(before, booking, none, after)
-  require is_free(after.first_slots, booking.start, end_of(booking))
+  require is_clear(after.first_slots, booking.start, end_of(booking))
   require every first in 0..288 { not is_open_at(after, first, booking.start) }
   claim has_changed_bookings(before, booking, none, after)
 }
