@@ -12,6 +12,7 @@ import ./schedule {
   Answer, Bitmap, Booking, BookingId, Building, Conflict, ConflictKind, Day, Place, Problem, Slot,
   TravelTable, half_day_slots, slots_per_day,
 }
+import ./storage
 
 // Returns the booking's first conflict, and the slot where it begins. It changes nothing, so call
 // it as often as you like while a booking is dragged.
@@ -97,17 +98,7 @@ export fn book(edit day: Day, booking: Booking, travel: TravelTable) -> Answer {
 
   answer = check_by_call(day, booking, travel)
   if answer is :no_conflict {
-    end = booking.start + booking.length
-    bitmap.set_range(edit day.booked, booking.start, end, true)
-    day.buildings[booking.start..end].fill(booking.building)
-    end_bookings_open_at(edit day.first_slots, day.last_slots, booking.start)
-    bitmap.set_range(edit day.first_slots, booking.start, end, false)
-    bitmap.set_range(edit day.last_slots, booking.start, end, false)
-    bitmap.set_slot(edit day.first_slots, booking.start, true)
-    bitmap.set_slot(edit day.last_slots, end - 1, true)
-    day.ids[booking.start] = booking.id
-    bitmap.set_slot(edit day.half_days, booking.start, booking.is_half_day)
-    proof rules.adding_ends_others(old day, booking, day)
+    storage.add(edit day, booking)
     proof rules.adding_raises_total(old day, booking, day)
     proof rules.adding_keeps_travelable(old day, booking, day, travel)
   }
@@ -129,14 +120,7 @@ export fn unbook(edit day: Day, booking: Booking) -> Problem? {
   claim never frees
 
   if naming_problem(day, booking) is some(problem) { return problem }
-  end = booking.start + booking.length
-  bitmap.set_range(edit day.booked, booking.start, end, false)
-
-  // A day that an earlier release saved may have stray first slots that only this booking cuts off.
-  end_bookings_open_at(edit day.first_slots, day.last_slots, booking.start)
-  bitmap.set_range(edit day.first_slots, booking.start, end, false)
-  bitmap.set_range(edit day.last_slots, booking.start, end, false)
-  proof rules.removing_ends_one(old day, booking, day)
+  storage.remove(edit day, booking)
   none
 }
 
@@ -279,33 +263,13 @@ export fn split(edit day: Day, booking: Booking, at: Int, second_id: BookingId) 
   (start, end) = (booking.start, booking.start + booking.length)
   if not (start < at < end) { return :invalid(:bad_slot_range) }
 
-  is_half_day = bitmap.is_set(day.half_days, start)
-  if is_half_day {
+  if storage.is_half_day(day, start) {
     if at < start + half_day_slots { return conflict_at(:too_short_for_half_day, start) }
     if end < at + half_day_slots { return conflict_at(:too_short_for_half_day, at) }
   }
 
-  bitmap.set_slot(edit day.last_slots, at - 1, true)
-  bitmap.set_slot(edit day.first_slots, at, true)
-  day.ids[at] = second_id
-
-  // An earlier booking that began at this slot may have left its flag behind.
-  bitmap.set_slot(edit day.half_days, at, is_half_day)
-  proof rules.splitting_replaces_one(old day, booking, at, second_id, day)
+  storage.split(edit day, booking, at, second_id)
   :no_conflict
-}
-
-// Clears each first slot before `slot` that has no last slot before `slot` to go with it. That ends
-// a booking for good, since a last slot means nothing without a first.
-fn end_bookings_open_at(edit first_slots: Bitmap, last_slots: Bitmap, slot: Slot) {
-  claim every first in 0..slots_per_day {
-    rules.has_slot(first_slots, first)
-      == (rules.has_slot(old first_slots, first)
-        and not (first < slot and rules.is_clear(last_slots, first, slot)))
-  }
-
-  from = if bitmap.previous_set(last_slots, slot) is some(last) { last + 1 } else { 0 }
-  if from < slot { bitmap.set_range(edit first_slots, from, slot, false) }
 }
 
 // Returns the day's booking in its new place, with the half-day flag that the day remembers.
@@ -317,7 +281,7 @@ inline fn moved_to(day: Day, booking: Booking, to: Place) -> Booking {
     building: to.building,
     start: to.start,
     length: to.length,
-    is_half_day: bitmap.is_set(day.half_days, booking.start),
+    is_half_day: storage.is_half_day(day, booking.start),
     id: booking.id,
   }
 }
@@ -325,20 +289,8 @@ inline fn moved_to(day: Day, booking: Booking, to: Place) -> Booking {
 // Returns why the request doesn't name one of the day's bookings, or none if it does.
 inline fn naming_problem(day: Day, booking: Booking) -> Problem? {
   if placement_problem(day, booking) is some(problem) { return problem }
-  if not is_held(day, booking) { return :not_booked }
+  if not storage.is_held(day, booking) { return :not_booked }
   none
-}
-
-inline fn is_held(day: Day, booking: Booking) -> Bool {
-  require placement_problem(day, booking) is none
-  claim result == rules.holds(day, booking)
-
-  (first, last) = (booking.start, booking.start + booking.length - 1)
-  day.ids[first] == booking.id
-    and bitmap.is_all_set(day.booked, first, last + 1)
-    and bitmap.is_set(day.first_slots, first)
-    and (first == last or bitmap.next_set(day.first_slots, first + 1) > last)
-    and bitmap.next_set(day.last_slots, first) == last
 }
 
 // `simd` keeps this from being inlined into `book`. If it were, the build would keep no guards at

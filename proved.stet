@@ -3,10 +3,9 @@
 must be proved
 
 import ./clash { book, move, split, unbook }
-import ./rules {
-  covers, has_slot, holds, is_all_booked, is_named_alike, is_part, remembers, share_a_slot,
-}
+import ./rules { covers, has_slot, holds, is_all_booked, is_named_alike, is_part, share_a_slot }
 import ./schedule { Bitmap, Booking, BookingId, Building, Day, Place, TravelTable, slots_per_day }
+import ./storage { is_half_day_at, remembers }
 
 pub type Request =
   | book(Booking)
@@ -78,7 +77,7 @@ spec fn names(request: Request, booking: Booking) -> Bool {
 }
 
 spec fn is_intact(day: Day, booking: Booking) -> Bool {
-  has_slot(day.half_days, booking.start) == booking.is_half_day and every slot in 0..slots_per_day {
+  is_half_day_at(day, booking.start) == booking.is_half_day and every slot in 0..slots_per_day {
     if covers(booking, slot) {
       has_slot(day.booked, slot) and day.buildings[slot] == booking.building
     }

@@ -4,6 +4,7 @@
 import ./schedule {
   Answer, Bitmap, Booking, BookingId, Building, Conflict, Day, Place, Problem, TravelTable,
 }
+import ./storage { is_half_day_at, remembers }
 
 pub spec fn has_slot(bits: Bitmap, slot: Int) -> Bool {
   0 <= slot < 288 and has_bit32(bits[slot / 32], slot % 32)
@@ -207,17 +208,6 @@ pub spec fn has_time_around(day: Day, booking: Booking, travel: TravelTable) -> 
   }
 }
 
-// The day has a booking with this id, start and length that hasn't ended, though its slots may have
-// been freed by hand.
-pub spec fn remembers(day: Day, booking: Booking) -> Bool {
-  is_inside_day(booking)
-    and day.ids[booking.start] == booking.id
-    and every slot in booking.start..end_of(booking) {
-      has_slot(day.first_slots, slot) == (slot == booking.start)
-        and has_slot(day.last_slots, slot) == (slot == end_of(booking) - 1)
-    }
-}
-
 pub spec fn is_all_booked(day: Day, booking: Booking) -> Bool {
   every slot in booking.start..end_of(booking) { has_slot(day.booked, slot) }
 }
@@ -254,7 +244,7 @@ pub spec fn as_moved(day: Day, booking: Booking, to: Place) -> Booking {
     building: to.building,
     start: to.start,
     length: to.length,
-    is_half_day: has_slot(day.half_days, booking.start),
+    is_half_day: is_half_day_at(day, booking.start),
     id: booking.id,
   }
 }
@@ -319,18 +309,18 @@ pub spec fn has_changed_slots(before: Day, gone: Booking?, added: Booking?, afte
       }
     })
     and every slot in 0..288 {
-      has_slot(after.half_days, slot)
+      is_half_day_at(after, slot)
         == if added is some(one) and slot == one.start {
           one.is_half_day
         } else {
-          has_slot(before.half_days, slot)
+          is_half_day_at(before, slot)
         }
     }
 }
 
 // Every other booking that was held still is. One that wasn't held ends if the added one has any of
 // its slots.
-spec fn has_changed_bookings(before: Day, gone: Booking?, added: Booking?, after: Day) -> Bool {
+pub spec fn has_changed_bookings(before: Day, gone: Booking?, added: Booking?, after: Day) -> Bool {
   every other: Booking {
     is_gone = gone is some(one) and is_named_alike(other, one)
     is_added = added is some(one) and is_named_alike(other, one)
@@ -347,7 +337,7 @@ pub spec fn is_right_for_split(day: Day, booking: Booking, at: Int, answer: Answ
     answer == :invalid(why_not_held(day, booking))
   } else if first_length < 1 or second_length < 1 {
     answer is :invalid(:bad_slot_range)
-  } else if has_slot(day.half_days, booking.start) and min(first_length, second_length) < 48 {
+  } else if is_half_day_at(day, booking.start) and min(first_length, second_length) < 48 {
     answer is :conflict(found)
       and found.kind is :too_short_for_half_day
       and found.slot == if first_length < 48 { booking.start } else { at }
@@ -378,12 +368,12 @@ pub spec fn is_split(
     and after.buildings == before.buildings
     and has_split_bookings(before, booking, at, second_id, after)
     and every slot in 0..288 {
-      has_slot(after.half_days, slot)
-        == has_slot(before.half_days, if slot == at { booking.start } else { slot })
+      is_half_day_at(after, slot)
+        == is_half_day_at(before, if slot == at { booking.start } else { slot })
     }
 }
 
-spec fn has_split_bookings(
+pub spec fn has_split_bookings(
   before: Day,
   booking: Booking,
   at: Int,
@@ -399,72 +389,7 @@ spec fn has_split_bookings(
 }
 
 pub spec fn holds_short_half_day(day: Day, booking: Booking) -> Bool {
-  holds(day, booking) and has_slot(day.half_days, booking.start) and booking.length < 48
-}
-
-// `first` is a first slot before `slot`, and has no last slot before `slot` to go with it.
-spec fn is_open_at(day: Day, first: Int, slot: Int) -> Bool {
-  first < slot and has_slot(day.first_slots, first) and is_clear(day.last_slots, first, slot)
-}
-
-// Outside the booking's slots, the two days have the same first slots, last slots and ids, except
-// that `after` may have lost first slots that were open at the booking's start.
-spec fn is_same_elsewhere(before: Day, booking: Booking, after: Day) -> Bool {
-  every slot in 0..288 {
-    if not covers(booking, slot) {
-      (has_slot(after.first_slots, slot) == has_slot(before.first_slots, slot)
-          or is_open_at(before, slot, booking.start))
-        and has_slot(after.last_slots, slot) == has_slot(before.last_slots, slot)
-        and after.ids[slot] == before.ids[slot]
-    }
-  }
-}
-
-pub proof fn adding_ends_others(before: Day, booking: Booking, after: Day) {
-  require remembers(after, booking), is_same_elsewhere(before, booking, after)
-  require has_changed_slots(before, none, booking, after)
-  claim has_changed_bookings(before, none, booking, after)
-
-  // A booking that the new one ends wasn't held, since the first slot that they share was free.
-  prove every other: Booking {
-    if share_a_slot(other, booking) { not holds(before, other) }
-  } by {
-    if share_a_slot(other, booking) and is_inside_day(other) {
-      prove not has_slot(before.booked, max(other.start, booking.start))
-    }
-  }
-
-  prove every other: Booking {
-    if not share_a_slot(other, booking) { remembers(after, other) == remembers(before, other) }
-  }
-}
-
-pub proof fn removing_ends_one(before: Day, booking: Booking, after: Day) {
-  require remembers(before, booking), is_same_elsewhere(before, booking, after)
-  require has_changed_slots(before, booking, none, after)
-  require is_clear(after.first_slots, booking.start, end_of(booking))
-  require every first in 0..288 { not is_open_at(after, first, booking.start) }
-  claim has_changed_bookings(before, booking, none, after)
-}
-
-pub proof fn splitting_replaces_one(
-  before: Day,
-  booking: Booking,
-  at: Int,
-  second_id: BookingId,
-  after: Day,
-) {
-  require holds(before, booking), booking.start < at < end_of(booking)
-  require remembers(after, Booking { ..booking, length: at - booking.start })
-  require remembers(after, Booking {
-    ..booking,
-    id: second_id,
-    start: at,
-    length: end_of(booking) - at,
-  })
-
-  require after.booked == before.booked, is_same_elsewhere(before, booking, after)
-  claim has_split_bookings(before, booking, at, second_id, after)
+  holds(day, booking) and is_half_day_at(day, booking.start) and booking.length < 48
 }
 
 pub proof fn no_slot_is_held_twice(day: Day, one: Booking, other: Booking, slot: Int) {
