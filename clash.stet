@@ -6,6 +6,7 @@ must terminate
 must be proved
 
 import ./bitmap
+import ./lemmas
 import ./plain
 import ./rules
 import ./schedule {
@@ -99,8 +100,8 @@ export fn book(edit day: Day, booking: Booking, travel: TravelTable) -> Answer {
   answer = check_by_call(day, booking, travel)
   if answer is :no_conflict {
     storage.add(edit day, booking)
-    proof rules.adding_raises_total(old day, booking, day)
-    proof rules.adding_keeps_travelable(old day, booking, day, travel)
+    proof lemmas.adding_raises_total(old day, booking, day)
+    proof lemmas.adding_keeps_travelable(old day, booking, day, travel)
   }
 
   answer
@@ -231,10 +232,10 @@ export fn move(
   proof bitmap.same_slots_are_equal(day.booked, plain.without(old day, booking).booked)
   if other_day.is_empty() {
     _ = book(edit day, moved, travel)
-    proof rules.moving_keeps_travelable(old day, booking, moved, day, travel)
+    proof lemmas.moving_keeps_travelable(old day, booking, moved, day, travel)
   } else {
     _ = book(edit other_day[0], moved, travel)
-    proof rules.moving_keeps_travelable(old day, booking, none, day, travel)
+    proof lemmas.moving_keeps_travelable(old day, booking, none, day, travel)
   }
 
   :no_conflict

@@ -1,11 +1,34 @@
-// What a day promises over any number of calls. These make the real calls, and are never built.
+// The promises that aren't about a single call: two about the rules, and the rest about a series of
+// calls. Those make the real calls. None of this is built.
 
 must be proved
 
 import ./clash { book, move, split, unbook }
-import ./rules { covers, has_slot, holds, is_all_booked, is_named_alike, is_part, share_a_slot }
-import ./schedule { Bitmap, Booking, BookingId, Building, Day, Place, TravelTable, slots_per_day }
+import ./rules {
+  covers, has_slot, holds, is_all_booked, is_named_alike, is_part, is_right_answer, share_a_slot,
+}
+import ./schedule {
+  Answer, Bitmap, Booking, BookingId, Building, Day, Place, TravelTable, slots_per_day,
+}
 import ./storage { is_half_day_at, remembers }
+
+// Every request has at most one right answer. So the rules leave the code no choice, and a slip
+// that both checks share can't be proved.
+pub proof fn only_one_answer(
+  day: Day,
+  booking: Booking,
+  travel: TravelTable,
+  one: Answer,
+  other: Answer,
+) {
+  require is_right_answer(day, booking, travel, one), is_right_answer(day, booking, travel, other)
+  claim one == other
+}
+
+pub proof fn no_slot_is_held_twice(day: Day, one: Booking, other: Booking, slot: Int) {
+  require holds(day, one), holds(day, other), covers(one, slot), covers(other, slot)
+  claim is_named_alike(one, other)
+}
 
 pub type Request =
   | book(Booking)

@@ -1,10 +1,13 @@
-// The terms that the claims use, taken from SPEC.md. None of this is built, and it calls none of
-// the code that it judges.
+// The terms in which clash.stet and proved.stet make their promises, taken from SPEC.md and
+// README.md. None of this is built, and it calls none of the code that it judges. How a day records
+// a booking is in storage.stet, and the steps towards the promises are there and in lemmas.stet.
 
 import ./schedule {
   Answer, Bitmap, Booking, BookingId, Building, Conflict, Day, Place, Problem, TravelTable,
 }
 import ./storage { is_half_day_at, remembers }
+
+// ---- Slots ----
 
 pub spec fn has_slot(bits: Bitmap, slot: Int) -> Bool {
   0 <= slot < 288 and has_bit32(bits[slot / 32], slot % 32)
@@ -38,6 +41,14 @@ pub spec fn booked_total(day: Day) -> Int { booked_before(day.booked, 288) }
 pub spec fn end_of(booking: Booking) -> Int { booking.start + booking.length }
 
 pub spec fn covers(booking: Booking, slot: Int) -> Bool { booking.start <= slot < end_of(booking) }
+
+pub spec fn is_inside_day(booking: Booking) -> Bool { 0 <= booking.start < end_of(booking) <= 288 }
+
+pub spec fn share_a_slot(one: Booking, other: Booking) -> Bool {
+  one.start < end_of(other) and other.start < end_of(one)
+}
+
+// ---- The answer to a check or a booking ----
 
 // A gap of this many slots is too short to get from one building to the other.
 spec fn is_rushed(travel: TravelTable, from: Building, to: Building, gap: Int) -> Bool {
@@ -110,8 +121,6 @@ spec fn is_first_conflict(
   }
 }
 
-pub spec fn is_inside_day(booking: Booking) -> Bool { 0 <= booking.start < end_of(booking) <= 288 }
-
 spec fn has_problem(day: Day, booking: Booking, travel: TravelTable, problem: Problem) -> Bool {
   count = Int(travel.building_count)
   match problem {
@@ -173,40 +182,7 @@ pub spec fn is_right_answer(
   }
 }
 
-// The resource can get from each booked slot to the next in time.
-pub spec fn is_travelable(day: Day, travel: TravelTable) -> Bool {
-  every first in 0..288 {
-    every second in 0..288 {
-      if has_slot(day.booked, second) and is_previous(day.booked, first, second) {
-        not is_rushed(travel, day.buildings[first], day.buildings[second], second - first - 1)
-      }
-    }
-  }
-}
-
-// The table has both slots' buildings, and the resource can leave one and reach the other in time.
-// It doesn't use is_rushed, so that a slip there can't hide from the claims that use this.
-spec fn arrives_in_time(day: Day, travel: TravelTable, first: Int, second: Int) -> Bool {
-  count = Int(travel.building_count)
-  day.buildings.get(first) is some(from)
-    and day.buildings.get(second) is some(to)
-    and from < count
-    and to < count
-    and (from == to
-      or (travel.slots.get(from * count + to) is some(time) and first + time < second))
-}
-
-// The day has this booking in it, with time for the journeys to it and from it.
-pub spec fn has_time_around(day: Day, booking: Booking, travel: TravelTable) -> Bool {
-  every slot in 0..288 {
-    (if is_previous(day.booked, slot, booking.start) {
-      arrives_in_time(day, travel, slot, booking.start)
-    })
-      and if is_next(day.booked, slot, end_of(booking)) {
-        arrives_in_time(day, travel, end_of(booking) - 1, slot)
-      }
-  }
-}
+// ---- Naming a booking, to cancel, move or split it ----
 
 pub spec fn is_all_booked(day: Day, booking: Booking) -> Bool {
   every slot in booking.start..end_of(booking) { has_slot(day.booked, slot) }
@@ -215,10 +191,6 @@ pub spec fn is_all_booked(day: Day, booking: Booking) -> Bool {
 // Only a booking that's held can be cancelled, moved or split.
 pub spec fn holds(day: Day, booking: Booking) -> Bool {
   remembers(day, booking) and is_all_booked(day, booking)
-}
-
-pub spec fn share_a_slot(one: Booking, other: Booking) -> Bool {
-  one.start < end_of(other) and other.start < end_of(one)
 }
 
 // The first reason to refuse a request that doesn't name one of the day's bookings.
@@ -236,6 +208,8 @@ pub spec fn why_not_held(day: Day, booking: Booking) -> Problem {
 pub spec fn is_named_alike(one: Booking, other: Booking) -> Bool {
   one.id == other.id and one.start == other.start and one.length == other.length
 }
+
+// ---- The answer to a move or a split ----
 
 // The day's booking in a new place, with its id and the half-day flag that the day remembers.
 pub spec fn as_moved(day: Day, booking: Booking, to: Place) -> Booking {
@@ -290,6 +264,24 @@ pub spec fn is_right_for_neighbours(
     })
 }
 
+// The first reason to refuse a split, or no_conflict if there's none.
+pub spec fn is_right_for_split(day: Day, booking: Booking, at: Int, answer: Answer) -> Bool {
+  (first_length, second_length) = (at - booking.start, end_of(booking) - at)
+  if booking.resource != day.resource or not holds(day, booking) {
+    answer == :invalid(why_not_held(day, booking))
+  } else if first_length < 1 or second_length < 1 {
+    answer is :invalid(:bad_slot_range)
+  } else if is_half_day_at(day, booking.start) and min(first_length, second_length) < 48 {
+    answer is :conflict(found)
+      and found.kind is :too_short_for_half_day
+      and found.slot == if first_length < 48 { booking.start } else { at }
+  } else {
+    answer is :no_conflict
+  }
+}
+
+// ---- What an accepted request does to a day ----
+
 // `after` is `before` with one booking gone and one added in free slots, where either may be none.
 // This is what booking, cancelling and moving each do to a day.
 pub spec fn is_changed(before: Day, gone: Booking?, added: Booking?, after: Day) -> Bool {
@@ -327,22 +319,6 @@ pub spec fn has_changed_bookings(before: Day, gone: Booking?, added: Booking?, a
     is_ended = is_gone or (added is some(one) and share_a_slot(other, one))
     holds(after, other) == (is_added or (holds(before, other) and not is_gone))
       and remembers(after, other) == (is_added or (remembers(before, other) and not is_ended))
-  }
-}
-
-// The first reason to refuse a split, or no_conflict if there's none.
-pub spec fn is_right_for_split(day: Day, booking: Booking, at: Int, answer: Answer) -> Bool {
-  (first_length, second_length) = (at - booking.start, end_of(booking) - at)
-  if booking.resource != day.resource or not holds(day, booking) {
-    answer == :invalid(why_not_held(day, booking))
-  } else if first_length < 1 or second_length < 1 {
-    answer is :invalid(:bad_slot_range)
-  } else if is_half_day_at(day, booking.start) and min(first_length, second_length) < 48 {
-    answer is :conflict(found)
-      and found.kind is :too_short_for_half_day
-      and found.slot == if first_length < 48 { booking.start } else { at }
-  } else {
-    answer is :no_conflict
   }
 }
 
@@ -388,63 +364,43 @@ pub spec fn has_split_bookings(
   }
 }
 
+// ---- Judging the day that a request leaves ----
+
+// The resource can get from each booked slot to the next in time.
+pub spec fn is_travelable(day: Day, travel: TravelTable) -> Bool {
+  every first in 0..288 {
+    every second in 0..288 {
+      if has_slot(day.booked, second) and is_previous(day.booked, first, second) {
+        not is_rushed(travel, day.buildings[first], day.buildings[second], second - first - 1)
+      }
+    }
+  }
+}
+
+// The table has both slots' buildings, and the resource can leave one and reach the other in time.
+// It doesn't use is_rushed, so that a slip there can't hide from the claims that use this.
+spec fn arrives_in_time(day: Day, travel: TravelTable, first: Int, second: Int) -> Bool {
+  count = Int(travel.building_count)
+  day.buildings.get(first) is some(from)
+    and day.buildings.get(second) is some(to)
+    and from < count
+    and to < count
+    and (from == to
+      or (travel.slots.get(from * count + to) is some(time) and first + time < second))
+}
+
+// The day has this booking in it, with time for the journeys to it and from it.
+pub spec fn has_time_around(day: Day, booking: Booking, travel: TravelTable) -> Bool {
+  every slot in 0..288 {
+    (if is_previous(day.booked, slot, booking.start) {
+      arrives_in_time(day, travel, slot, booking.start)
+    })
+      and if is_next(day.booked, slot, end_of(booking)) {
+        arrives_in_time(day, travel, end_of(booking) - 1, slot)
+      }
+  }
+}
+
 pub spec fn holds_short_half_day(day: Day, booking: Booking) -> Bool {
   holds(day, booking) and is_half_day_at(day, booking.start) and booking.length < 48
-}
-
-pub proof fn no_slot_is_held_twice(day: Day, one: Booking, other: Booking, slot: Int) {
-  require holds(day, one), holds(day, other), covers(one, slot), covers(other, slot)
-  claim is_named_alike(one, other)
-}
-
-pub proof fn adding_raises_total(before: Day, booking: Booking, after: Day) {
-  require is_inside_day(booking), has_changed_slots(before, none, booking, after)
-  claim booked_total(after) == booked_total(before) + booking.length
-
-  prove every end in 0..289 {
-    booked_before(after.booked, end)
-      == booked_before(before.booked, end) + max(min(end, end_of(booking)) - booking.start, 0)
-  }
-}
-
-pub proof fn adding_keeps_travelable(
-  before: Day,
-  booking: Booking,
-  after: Day,
-  travel: TravelTable,
-) {
-  require is_inside_day(booking), has_changed_slots(before, none, booking, after)
-  require not lacks_buffer(before, booking, travel)
-  claim if is_travelable(before, travel) { is_travelable(after, travel) }
-}
-
-// This can't go by way of the day without the booking, which may be short of time if the booking
-// stays between its neighbours.
-pub proof fn moving_keeps_travelable(
-  before: Day,
-  booking: Booking,
-  staying: Booking?,
-  after: Day,
-  travel: TravelTable,
-) {
-  require holds(before, booking), has_changed_slots(before, booking, staying, after)
-  require if staying is some(moved) {
-    is_inside_day(moved) and has_time_around(after, moved, travel)
-  }
-
-  require is_right_for_neighbours(before, booking, staying, travel, :no_conflict)
-  claim if is_travelable(before, travel) { is_travelable(after, travel) }
-}
-
-// Every request has at most one right answer. So the rules leave the code no choice, and a slip
-// that both checks share can't be proved.
-pub proof fn only_one_answer(
-  day: Day,
-  booking: Booking,
-  travel: TravelTable,
-  one: Answer,
-  other: Answer,
-) {
-  require is_right_answer(day, booking, travel, one), is_right_answer(day, booking, travel, other)
-  claim one == other
 }
