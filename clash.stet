@@ -154,12 +154,11 @@ export simd fn try_move(
   claim never frees
 
   if naming_problem(day, booking) is some(problem) { return :invalid(problem) }
-  (start, end) = (booking.start, booking.start + booking.length)
 
   moved = moved_to(day, booking, to)
   answer = if other_day.is_empty() {
     var booked = day.booked
-    bitmap.set_range(edit booked, start, end, false)
+    bitmap.set_range(edit booked, booking.start, booking.start + booking.length, false)
     proof bitmap.same_slots_are_equal(booked, plain.without(day, booking).booked)
     check_among(booked, day, moved, travel)
   } else {
@@ -167,20 +166,36 @@ export simd fn try_move(
   }
 
   if answer is not :no_conflict { return answer }
-
-  // The old neighbours meet if there are both, and the booking is no longer between them.
-  previous = bitmap.previous_set(day.booked, start) else return :no_conflict
-  next = if end < slots_per_day { bitmap.next_set(day.booked, end) } else { slots_per_day }
-  if next == slots_per_day { return :no_conflict }
-  if other_day.is_empty() and previous < to.start < next { return :no_conflict }
-
-  (earlier, later) = (day.buildings[previous], day.buildings[next])
-  if max(earlier, later) >= travel.building_count { return :invalid(:unknown_neighbour_building) }
-  if earlier != later and next <= previous + travel_time(travel, earlier, later) {
-    return conflict_at(:strands_neighbours, next)
+  if neighbours_refusal(day, booking, other_day.is_empty(), to, travel) is some(refusal) {
+    return refusal
   }
 
   :no_conflict
+}
+
+// Returns why the booking's old neighbours stop it from moving to a place that's acceptable, or
+// none if they don't. If this returned no_conflict itself, a try would compile to more
+// instructions.
+inline fn neighbours_refusal(
+  day: Day,
+  booking: Booking,
+  is_same_day: Bool,
+  to: Place,
+  travel: TravelTable,
+) -> Answer? {
+  require placement_problem(day, booking) is none
+
+  // They meet if there are both, and the booking is no longer between them.
+  end = booking.start + booking.length
+  previous = try bitmap.previous_set(day.booked, booking.start)
+  next = if end < slots_per_day { bitmap.next_set(day.booked, end) } else { slots_per_day }
+  if next == slots_per_day { return none }
+  if is_same_day and previous < to.start < next { return none }
+
+  (earlier, later) = (day.buildings[previous], day.buildings[next])
+  if max(earlier, later) >= travel.building_count { return :invalid(:unknown_neighbour_building) }
+  if earlier == later or previous + travel_time(travel, earlier, later) < next { return none }
+  conflict_at(:strands_neighbours, next)
 }
 
 // Gives the answer that `try_move` would, and moves the booking if that's no_conflict. Any other
