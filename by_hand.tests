@@ -2,17 +2,10 @@
 
 import ./clash { book, check, move, split, try_move, unbook }
 import ./helpers {
-  accept, booking_in, conflict, day_with, drop, half_day_in, loaded, numbered, place, shift,
-  three_buildings,
+  accept, book_anyway, booking_in, conflict, day_with, drop, half_day_in, loaded, mark_by_hand,
+  numbered, place, shift, three_buildings,
 }
-import ./schedule { Answer, Booking, Day, TravelTable }
-
-fn mark_by_hand(edit day: Day, start: Int, length: Int) {
-  for slot in start..start + length {
-    day.booked[slot / 32] |= u32(1) << (slot % 32)
-    day.buildings[slot] = 0
-  }
-}
+import ./schedule { Booking, Day }
 
 fn free_by_hand(edit day: Day, start: Int, length: Int) {
   for slot in start..start + length { day.booked[slot / 32] &= ~(u32(1) << (slot % 32)) }
@@ -91,24 +84,16 @@ test "a booking that hasn't ended is held whenever its slots are booked, and a r
   expect day.booked == day_with([booking_in(0, 96, 12), booking_in(0, 120, 24)]).booked
 }
 
-// This is README.md's way to close a room.
-fn close_room(edit day: Day, closure: Booking) -> Answer {
-  cap = replace(edit day.daily_cap, 288)
-  answer = book(edit day, closure, TravelTable { building_count: 3, slots: [0; 9] })
-  day.daily_cap = cap
-  answer
-}
-
 test "a closure that's booked can't be holed by a late cancellation" {
   (lecture, closure) = (numbered(1, 108, 12), numbered(9, 96, 48))
   var day = day_with([], daily_cap: 12)
   accept(edit day, [lecture])
   before = day
-  expect close_room(edit day, closure) == conflict(:overlap, 108)
+  expect book_anyway(edit day, closure) == conflict(:overlap, 108)
   expect day == before
 
   free_by_hand(edit day, 108, 12)
-  expect close_room(edit day, closure) == :no_conflict
+  expect book_anyway(edit day, closure) == :no_conflict
   expect_not_booked(day, lecture)
   expect check(day, lecture, three_buildings()) == conflict(:overlap, 108)
   expect unbook(edit day, closure) is none
@@ -117,7 +102,7 @@ test "a closure that's booked can't be holed by a late cancellation" {
 
 test "a closure counts towards the cap, and its building counts for travel" {
   var day = day_with([], daily_cap: 60)
-  expect close_room(edit day, numbered(9, 96, 48)) == :no_conflict
+  expect book_anyway(edit day, numbered(9, 96, 48)) == :no_conflict
   expect check(day, booking_in(1, 146, 6), three_buildings())
     == conflict(:missing_travel_buffer, 146)
   expect check(day, booking_in(1, 147, 13), three_buildings()) == conflict(:daily_cap_exceeded, 159)

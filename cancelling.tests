@@ -1,12 +1,6 @@
 import ./clash { book, check, unbook }
-import ./helpers { booking_in, conflict, day_with, half_day_in, numbered }
+import ./helpers { accept, booking_in, conflict, day_with, half_day_in, numbered, two_buildings }
 import ./schedule { Booking, BookingId, TravelTable }
-
-const two_buildings_slots: [u16; 4] = [0, 3, 4, 0]
-
-fn two_buildings() -> TravelTable {
-  TravelTable { building_count: 2, slots: two_buildings_slots }
-}
 
 test "a repeated cancellation doesn't free the booking that took its place" {
   var day = day_with([])
@@ -65,10 +59,7 @@ test "the wrong resource and a bad slot range come before not_booked" {
 test "a day remembers 288 bookings, and all 32 bits of their ids" (order: [u16; 288]) {
   var day = day_with([])
   bookings = List.filled_by(288, slot => numbered(u32(4_294_967_295 - slot), slot, 1))
-  for booking in bookings {
-    expect book(edit day, booking, two_buildings()) == :no_conflict
-  }
-
+  accept(edit day, bookings, two_buildings())
   expect unbook(edit day, numbered(65_535, 0, 1)) == :not_booked
 
   for booking in bookings.sorted_by(booking => order[booking.start]) {
@@ -92,7 +83,7 @@ test "a cancellation isn't refused for travel or for the cap" {
   travel = TravelTable { building_count: 3, slots }
   (first, stop, last) = (numbered(1, 100, 10), numbered(2, 111, 2, 1), numbered(3, 114, 10, 2))
   var day = day_with([])
-  for booking in [first, stop, last] { expect book(edit day, booking, travel) == :no_conflict }
+  accept(edit day, [first, stop, last], travel)
 
   day.daily_cap = 5
   expect unbook(edit day, numbered(2, 111, 2)) is none
@@ -119,30 +110,30 @@ test "a booking that was freed by hand has no hold on the next one in its slots"
   expect unbook(edit day, numbered(1, start, length)) is none
 }
 
-// There are few ids and places, so bookings often touch, overlap or repeat. The slots lie on both
-// sides of the edge of a word.
-data Place { id: BookingId where it < 2, offset: u8 where it < 6, length: u8 where 1 <= it <= 3 }
+// What a cancellation knows a booking by. There are few of them, so bookings often touch, overlap
+// or repeat. The slots lie on both sides of the edge of a word.
+data Name { id: BookingId where it < 2, offset: u8 where it < 6, length: u8 where 1 <= it <= 3 }
 
-fn Place.booking(self) -> Booking { numbered(@id, 29 + Int(@offset), @length) }
+fn Name.booking(self) -> Booking { numbered(@id, 29 + Int(@offset), @length) }
 
-type Step = book(Place) | cancel(Place) | cancel_earlier(u8)
+type Step = book(Name) | cancel(Name) | cancel_earlier(u8)
 
-test "a day agrees with a plain list of its bookings" (by_hand: Place?, steps: [Step]) {
+test "a day agrees with a plain list of its bookings" (by_hand: Name?, steps: [Step]) {
   var unowned = List<Booking>(), held = List<Booking>(), ever_accepted = List<Booking>()
-  if by_hand is some(place) { unowned.push(place.booking()) }
+  if by_hand is some(name) { unowned.push(name.booking()) }
   var day = day_with(unowned)
 
   for step in steps {
     cancelled = match step {
-      :book(place) => {
-        if book(edit day, place.booking(), two_buildings()) is :no_conflict {
-          held.push(place.booking())
-          ever_accepted.push(place.booking())
+      :book(name) => {
+        if book(edit day, name.booking(), two_buildings()) is :no_conflict {
+          held.push(name.booking())
+          ever_accepted.push(name.booking())
         }
 
         none
       }
-      :cancel(place) => some(place.booking())
+      :cancel(name) => some(name.booking())
       :cancel_earlier(_) if ever_accepted.is_empty() => none
       :cancel_earlier(at) => some(ever_accepted[Int(at) % ever_accepted.size])
     }

@@ -1,4 +1,4 @@
-import ./helpers { booking_in, campus, conflict, day_with, half_day_in }
+import ./helpers { accept, booking_in, campus, conflict, day_with, half_day_in }
 
 test "an empty day takes any booking that's inside it" {
   (start, length) = each((0, 1), (287, 1), (0, 288))
@@ -198,14 +198,9 @@ test "a refused booking changes nothing" {
   expect day == before
 }
 
-fn day_that_accepted(bookings: [Booking], daily_cap: u16 = 288) -> Day {
-  var day = day_with([], daily_cap)
-  for booking in bookings { expect book(edit day, booking, campus()) == :no_conflict }
-  day
-}
-
 test "a booking can be moved onto its own slots once it's picked up" {
-  var day = day_that_accepted([booking_in(0, 90, 10), booking_in(0, 100, 10)], daily_cap: 20)
+  var day = day_with([], daily_cap: 20)
+  accept(edit day, [booking_in(0, 90, 10), booking_in(0, 100, 10)], campus())
   expect check(day, booking_in(1, 105, 10), campus()) == conflict(:overlap, 105)
   expect unbook(edit day, booking_in(0, 100, 10)) is none
   expect book(edit day, booking_in(1, 105, 10), campus()) == :no_conflict
@@ -214,7 +209,8 @@ test "a booking can be moved onto its own slots once it's picked up" {
 
 test "freeing a stop on the way may leave too little time, and later bookings still get theirs" {
   stop = booking_in(1, 113, 2)
-  var day = day_that_accepted([booking_in(0, 100, 10), stop, booking_in(2, 115, 6)])
+  var day = day_with([])
+  accept(edit day, [booking_in(0, 100, 10), stop, booking_in(2, 115, 6)], campus())
   expect unbook(edit day, stop) is none
   expect book(edit day, booking_in(0, 132, 1), campus()) == conflict(:missing_travel_buffer, 132)
   expect book(edit day, booking_in(0, 133, 1), campus()) == :no_conflict
@@ -267,8 +263,9 @@ test "if the table has the quickest times, freeing stops leaves time for every j
 }
 
 test "nothing is freed for another resource, or for slots that leave the day" {
-  before = day_that_accepted([booking_in(0, 0, 1), booking_in(0, 1, 287)])
-  var day = copy before
+  var day = day_with([])
+  accept(edit day, [booking_in(0, 0, 1), booking_in(0, 1, 287)], campus())
+  before = day
   expect unbook(edit day, Booking { ..booking_in(0, 0, 1), resource: 8 }) == :wrong_resource
   expect unbook(edit day, Booking { ..booking_in(0, 287, 2), resource: 8 }) == :wrong_resource
   expect unbook(edit day, booking_in(0, each(-1, 287), 2)) == :bad_slot_range

@@ -14,6 +14,23 @@ const campus_slots: [u16; 9] = [
 
 pub fn campus() -> TravelTable { TravelTable { building_count: 3, slots: campus_slots } }
 
+const three_buildings_slots: [u16; 9] = [
+  0, 3, 12,
+  4, 0, 1,
+  12, 1, 0,
+]
+
+pub fn three_buildings() -> TravelTable {
+  TravelTable { building_count: 3, slots: three_buildings_slots }
+}
+
+const two_buildings_slots: [u16; 4] = [0, 3, 4, 0]
+
+// This is three_buildings without the last.
+pub fn two_buildings() -> TravelTable {
+  TravelTable { building_count: 2, slots: two_buildings_slots }
+}
+
 pub fn booking_in(building: Building, start: Int, length: Int) -> Booking {
   Booking { resource: projector, building, start, length }
 }
@@ -31,43 +48,42 @@ pub fn half_day_in(building: Building, start: Int, length: Int) -> Booking {
 pub fn day_with(bookings: [Booking], daily_cap: u16 = 288) -> Day {
   var day = Day { resource: projector, daily_cap }
   for booking in bookings {
-    for slot in booking.start..booking.start + booking.length {
-      day.booked[slot / 32] |= u32(1) << (slot % 32)
-      day.buildings[slot] = booking.building
-    }
+    mark_by_hand(edit day, booking.start, booking.length, booking.building)
   }
 
   day
 }
 
-pub fn conflict(kind: ConflictKind, slot: Slot) -> Answer { :conflict(Conflict { kind, slot }) }
-
-const three_buildings_slots: [u16; 9] = [
-  0, 3, 12,
-  4, 0, 1,
-  12, 1, 0,
-]
-
-pub fn three_buildings() -> TravelTable {
-  TravelTable { building_count: 3, slots: three_buildings_slots }
+pub fn mark_by_hand(edit day: Day, start: Int, length: Int, building: Building = 0) {
+  for slot in start..start + length {
+    day.booked[slot / 32] |= u32(1) << (slot % 32)
+    day.buildings[slot] = building
+  }
 }
+
+pub fn conflict(kind: ConflictKind, slot: Slot) -> Answer { :conflict(Conflict { kind, slot }) }
 
 pub fn place(start: Int, length: Int, building: Building = 0, resource: Int = projector) -> Place {
   Place { resource, building, start, length }
 }
 
-// Loads the bookings as README.md says, so the day may be over its cap or short of time.
-pub fn loaded(bookings: [Booking], daily_cap: u16 = 288) -> Day {
-  no_travel = TravelTable { building_count: 4, slots: [0; 16] }
-  var day = day_with([])
-  for booking in bookings { expect book(edit day, booking, no_travel) == :no_conflict }
-  Day { ..day, daily_cap }
+// This is README.md's way to load a booking or close a room, whatever the cap and the journeys are.
+pub fn book_anyway(edit day: Day, booking: Booking) -> Answer {
+  cap = replace(edit day.daily_cap, 288)
+  answer = book(edit day, booking, TravelTable { building_count: 4, slots: [0; 16] })
+  day.daily_cap = cap
+  answer
 }
 
-pub fn accept(edit day: Day, bookings: [Booking]) {
-  for booking in bookings {
-    expect book(edit day, booking, three_buildings()) == :no_conflict
-  }
+// Returns a day that has these bookings, so it may be over its cap or short of time.
+pub fn loaded(bookings: [Booking], daily_cap: u16 = 288) -> Day {
+  var day = day_with([], daily_cap)
+  for booking in bookings { expect book_anyway(edit day, booking) == :no_conflict }
+  day
+}
+
+pub fn accept(edit day: Day, bookings: [Booking], travel: TravelTable = three_buildings()) {
+  for booking in bookings { expect book(edit day, booking, travel) == :no_conflict }
 }
 
 // Tries the move and then makes it. The answers have to agree, and a refusal has to change nothing.

@@ -1,7 +1,7 @@
 import ./clash { check, try_move, unbook }
 import ./helpers {
   accept, booking_in, campus, conflict, day_with, drop, half_day_in, loaded, numbered, place,
-  projector, shift, three_buildings,
+  projector, shift, three_buildings, two_buildings,
 }
 import ./plain
 import ./schedule { Booking, Building, Day, Slot, TravelTable }
@@ -92,12 +92,11 @@ test "a booking at the end of the day is a neighbour on that day, and not on the
 }
 
 test "an old neighbour that isn't in the table stops a move, but not a cancellation" {
-  two_buildings = TravelTable { building_count: 2, slots: [0, 3, 4, 0] }
   stop = numbered(2, 113, 2)
   var day = day_with_a_stop()
-  expect shift(edit day, stop, place(50, 2, 1), two_buildings)
+  expect shift(edit day, stop, place(50, 2, 1), two_buildings())
     == :invalid(:unknown_neighbour_building)
-  expect shift(edit day, stop, place(97, 2, 1), two_buildings)
+  expect shift(edit day, stop, place(97, 2, 1), two_buildings())
     == conflict(:missing_travel_buffer, 97)
   expect unbook(edit day, stop) is none
 }
@@ -187,11 +186,10 @@ test "neighbours in one building need no time, but it has to be in the table" {
 }
 
 test "a stop can't leave for another day if its neighbours share a building that's unknown" {
-  two_buildings = TravelTable { building_count: 2, slots: [0, 3, 4, 0] }
   (stop, to) = (numbered(2, 111, 2, 1), place(111, 2, 1, resource: 8))
   var day = day_with([]), other = [Day { resource: 8, daily_cap: 288 }]
   accept(edit day, [numbered(1, 100, 10, 2), stop, numbered(3, 114, 10, 2)])
-  expect drop(edit day, stop, edit other, to, two_buildings)
+  expect drop(edit day, stop, edit other, to, two_buildings())
     == :invalid(:unknown_neighbour_building)
   expect drop(edit day, stop, edit other, to) == :no_conflict
 }
@@ -216,22 +214,23 @@ test "only the first other day counts" {
   expect others == [loaded([numbered(1, 0, 10)]), day_with([], daily_cap: 0)]
 }
 
-// The stays follow one another closely, so that moving one often strands its neighbours.
-data Stay {
+// One of a series of bookings, and the gap after it. They follow one another closely, so that
+// moving one often strands its neighbours.
+data Leg {
   building: Building where it < 4,
   gap: u8 where it < 8,
   length: u8 where 1 <= it <= 64,
   is_half_day: Bool,
 }
 
-fn laid_out(first_start: Slot, stays: [Stay]) -> List<Booking> {
+fn laid_out(first_start: Slot, legs: [Leg]) -> List<Booking> {
   var bookings = List<Booking>(), start: Int = first_start
-  for id, stay in stays.first_items(8) {
-    length = if stay.is_half_day { max(Int(stay.length), 48) } else { Int(stay.length) }
+  for id, leg in legs.first_items(8) {
+    length = if leg.is_half_day { max(Int(leg.length), 48) } else { Int(leg.length) }
     if start + length > 288 { break }
-    booking = numbered(u32(id), start, length, stay.building)
-    bookings.push(Booking { ..booking, is_half_day: stay.is_half_day })
-    start += length + stay.gap
+    booking = numbered(u32(id), start, length, leg.building)
+    bookings.push(Booking { ..booking, is_half_day: leg.is_half_day })
+    start += length + leg.gap
   }
 
   bookings
@@ -239,15 +238,15 @@ fn laid_out(first_start: Slot, stays: [Stay]) -> List<Booking> {
 
 test "both tries agree wherever a booking is dragged" (
   first_start: Slot,
-  stays: [Stay],
-  other_stays: [Stay]?,
-  dragged: Stay,
+  legs: [Leg],
+  other_legs: [Leg]?,
+  dragged: Leg,
   daily_cap: u16,
 ) {
-  bookings = laid_out(first_start, stays)
+  bookings = laid_out(first_start, legs)
   day = loaded(bookings, daily_cap)
   var other_day = List<Day>()
-  if other_stays is some(others) { other_day.push(loaded(laid_out(0, others))) }
+  if other_legs is some(others) { other_day.push(loaded(laid_out(0, others))) }
   for booking in bookings {
     for start in -1..=288 {
       to = place(start, dragged.length, dragged.building)
