@@ -3,7 +3,7 @@
 import ./clash { book, check, move, split, try_move, unbook }
 import ./helpers {
   accept, book_anyway, booking_in, conflict, day_with, drop, half_day_in, loaded, mark_by_hand,
-  numbered, place, shift, three_buildings,
+  numbered, place, shift, three_buildings, two_buildings,
 }
 import ./schedule { Booking, Day }
 
@@ -20,6 +20,41 @@ fn expect_not_booked(before: Day, booking: Booking) {
   expect move(edit day, booking, edit no_other_day, to, three_buildings()) == :invalid(:not_booked)
   expect split(edit day, booking, booking.start + booking.length / 2, 9) == :invalid(:not_booked)
   expect day == before
+}
+
+test "slots that are filled in by hand count in a check, and can't be cancelled" {
+  var day = day_with([booking_in(1, 10, 10)])
+  expect unbook(edit day, numbered(0, 10, 10)) == :not_booked
+  expect check(day, booking_in(0, 22, 2), two_buildings()) == conflict(:missing_travel_buffer, 22)
+  expect book(edit day, numbered(4, 24, 2), two_buildings()) == :no_conflict
+  expect unbook(edit day, numbered(4, 24, 2)) is none
+  expect day.booked == day_with([booking_in(1, 10, 10)]).booked
+}
+
+test "slots that are filled in by hand don't bring a cancelled booking back" {
+  var day = day_with([])
+  expect book(edit day, numbered(1, 108, 12), two_buildings()) == :no_conflict
+  expect unbook(edit day, numbered(1, 108, 12)) is none
+  mark_by_hand(edit day, 108, 12)
+  expect unbook(edit day, numbered(1, 108, 12)) == :not_booked
+}
+
+test "a booking that was freed by hand has no hold on the next one in its slots" {
+  var day = day_with([])
+  expect book(edit day, numbered(1, 108, 12), two_buildings()) == :no_conflict
+  free_by_hand(edit day, 108, 12)
+  expect unbook(edit day, numbered(1, 108, 12)) == :not_booked
+
+  (start, length) = each((108, 6), (110, 4), (114, 6), (100, 30))
+  expect book(edit day, numbered(1, start, length), two_buildings()) == :no_conflict
+  expect unbook(edit day, numbered(1, 108, 12)) == :not_booked
+  expect unbook(edit day, numbered(1, start, length)) is none
+}
+
+test "a booking with a slot that was freed by hand can't be split" {
+  var day = loaded([numbered(1, 100, 20)])
+  free_by_hand(edit day, 119, 1)
+  expect_not_booked(day, numbered(1, 100, 20))
 }
 
 test "the start of one ended booking and the end of another don't make a booking" {

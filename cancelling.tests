@@ -1,6 +1,8 @@
 import ./clash { book, check, unbook }
-import ./helpers { accept, booking_in, conflict, day_with, half_day_in, numbered, two_buildings }
-import ./schedule { Booking, BookingId, TravelTable }
+import ./helpers {
+  accept, booking_in, campus, conflict, day_with, half_day_in, numbered, two_buildings,
+}
+import ./schedule { Booking, BookingId, Building, TravelTable }
 
 test "a repeated cancellation doesn't free the booking that took its place" {
   var day = day_with([])
@@ -56,6 +58,16 @@ test "the wrong resource and a bad slot range come before not_booked" {
   expect unbook(edit day, Booking { ..numbered(0, 280, 9), resource: 8 }) == :wrong_resource
 }
 
+test "nothing is freed for another resource, or for slots that leave the day" {
+  var day = day_with([])
+  accept(edit day, [booking_in(0, 0, 1), booking_in(0, 1, 287)], campus())
+  before = day
+  expect unbook(edit day, Booking { ..booking_in(0, 0, 1), resource: 8 }) == :wrong_resource
+  expect unbook(edit day, Booking { ..booking_in(0, 287, 2), resource: 8 }) == :wrong_resource
+  expect unbook(edit day, booking_in(0, each(-1, 287), 2)) == :bad_slot_range
+  expect day == before
+}
+
 test "a day remembers 288 bookings, and all 32 bits of their ids" (order: [u16; 288]) {
   var day = day_with([])
   bookings = List.filled_by(288, slot => numbered(u32(4_294_967_295 - slot), slot, 1))
@@ -67,15 +79,6 @@ test "a day remembers 288 bookings, and all 32 bits of their ids" (order: [u16; 
   }
 
   expect day.booked == day_with([]).booked
-}
-
-test "slots that are filled in by hand count in a check, and can't be cancelled" {
-  var day = day_with([booking_in(1, 10, 10)])
-  expect unbook(edit day, numbered(0, 10, 10)) == :not_booked
-  expect check(day, booking_in(0, 22, 2), two_buildings()) == conflict(:missing_travel_buffer, 22)
-  expect book(edit day, numbered(4, 24, 2), two_buildings()) == :no_conflict
-  expect unbook(edit day, numbered(4, 24, 2)) is none
-  expect day.booked == day_with([booking_in(1, 10, 10)]).booked
 }
 
 test "a cancellation isn't refused for travel or for the cap" {
@@ -90,24 +93,68 @@ test "a cancellation isn't refused for travel or for the cap" {
   expect day.booked == day_with([first, last]).booked
 }
 
-test "slots that are filled in by hand don't bring a cancelled booking back" {
-  var day = day_with([])
-  expect book(edit day, numbered(1, 108, 12), two_buildings()) == :no_conflict
-  expect unbook(edit day, numbered(1, 108, 12)) is none
-  day.booked = day_with([booking_in(0, 108, 12)]).booked
-  expect unbook(edit day, numbered(1, 108, 12)) == :not_booked
+test "a booking can be moved onto its own slots once it's picked up" {
+  var day = day_with([], daily_cap: 20)
+  accept(edit day, [booking_in(0, 90, 10), booking_in(0, 100, 10)], campus())
+  expect check(day, booking_in(1, 105, 10), campus()) == conflict(:overlap, 105)
+  expect unbook(edit day, booking_in(0, 100, 10)) is none
+  expect book(edit day, booking_in(1, 105, 10), campus()) == :no_conflict
+  expect day.booked == day_with([booking_in(0, 90, 10), booking_in(1, 105, 10)]).booked
 }
 
-test "a booking that was freed by hand has no hold on the next one in its slots" {
+test "freeing a stop on the way may leave too little time, and later bookings still get theirs" {
+  stop = booking_in(1, 113, 2)
   var day = day_with([])
-  expect book(edit day, numbered(1, 108, 12), two_buildings()) == :no_conflict
-  day.booked = day_with([]).booked
-  expect unbook(edit day, numbered(1, 108, 12)) == :not_booked
+  accept(edit day, [booking_in(0, 100, 10), stop, booking_in(2, 115, 6)], campus())
+  expect unbook(edit day, stop) is none
+  expect book(edit day, booking_in(0, 132, 1), campus()) == conflict(:missing_travel_buffer, 132)
+  expect book(edit day, booking_in(0, 133, 1), campus()) == :no_conflict
+}
 
-  (start, length) = each((108, 6), (110, 4), (114, 6), (100, 30))
-  expect book(edit day, numbered(1, start, length), two_buildings()) == :no_conflict
-  expect unbook(edit day, numbered(1, 108, 12)) == :not_booked
-  expect unbook(edit day, numbered(1, start, length)) is none
+// Shortens each journey to its quickest time, by way of any other buildings.
+fn take_shortcuts(edit times: [u16; 9]) {
+  for via in 0..3 {
+    for from in 0..3 {
+      for to in 0..3 {
+        detour = times[from * 3 + via] + times[via * 3 + to]
+        times[from * 3 + to] = min(times[from * 3 + to], detour)
+      }
+    }
+  }
+}
+
+data Stop { building: Building where it < 3, is_canceled: Bool }
+
+// The stops are as short and as close together as they can be, which leaves no time to spare.
+test "if the table has the quickest times, freeing stops leaves time for every journey" (
+  direct_times: [u8; 9],
+  stops: [Stop; 6],
+) {
+  var times = [u16(0); 9]
+  for at in 0..9 { times[at] = direct_times[at] % 48 }
+  take_shortcuts(edit times)
+  travel = TravelTable { building_count: 3, slots: times }
+
+  var day = day_with([]), bookings = List<Booking>(), start = 0, here = stops[0].building
+  for stop in stops {
+    if stop.building != here { start += times[here * 3 + stop.building] }
+    booking = booking_in(stop.building, start, 1)
+    expect book(edit day, booking, travel) == :no_conflict
+    bookings.push(booking)
+    start += 1
+    here = stop.building
+  }
+
+  for at, stop in stops {
+    if stop.is_canceled { expect unbook(edit day, bookings[at]) is none }
+  }
+
+  // Each booking that's left can be picked up, and put back where it was.
+  for at, stop in stops {
+    if stop.is_canceled { continue }
+    expect unbook(edit day, bookings[at]) is none
+    expect book(edit day, bookings[at], travel) == :no_conflict
+  }
 }
 
 // What a cancellation knows a booking by. There are few of them, so bookings often touch, overlap

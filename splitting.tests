@@ -132,12 +132,6 @@ test "the second part of a half day takes its id and its flag to another day" {
   expect day.booked == day_with([booking_in(0, 96, 48)]).booked
 }
 
-test "a booking with a slot that was freed by hand can't be split" {
-  var day = loaded([numbered(1, 100, 20)])
-  day.booked = day_with([booking_in(0, 100, 19)]).booked
-  expect cut(edit day, numbered(1, 100, 20), 110) == :invalid(:not_booked)
-}
-
 test "a repeated cancellation frees the other part if that has its id and has taken its place" {
   second_id: BookingId = each(1, 2)
   second = numbered(second_id, 120, 12)
