@@ -244,7 +244,7 @@ hosts/c/campus.c is the load that it's tuned on: 2 million drags over the days o
 
 A day is 1,888 bytes, but a check looks only in the first 624, and uses about 50 bytes of stack.
 
-Trying a move takes about as long as three or four checks, even for a booking that fills the day, and about 300 bytes of stack. It copies no day. hosts/c/tests.c prints the times.
+Trying a move takes about as long as three or four checks, even for a booking that fills the day, and about 300 bytes of stack. It copies no day. hosts/c/timing.c prints the times.
 
 ## What's proved
 These hold for every day, booking and travel table, within the limits at the end of this section.

@@ -31,7 +31,7 @@ run_callers() {
   mkdir -p "$folder"
 
   # Callers link the archive alone, as README.md says, so don't add clash_rt.c here.
-  for program in calendar drag split close campus tests model; do
+  for program in calendar drag split close campus tests timing model; do
     cc -O2 -Wall -Wextra -Werror -pthread -iquote dist/c -iquote include "hosts/c/$program.c" "$@" \
       dist/c/libclash.a -o "$folder/$program"
   done
@@ -42,6 +42,7 @@ run_callers() {
   done
 
   "$folder/tests"
+  "$folder/timing"
   "$folder/model"
 }
 

@@ -4,6 +4,10 @@
 //
 // STRIDE is the most slots that the pointer moves between two checks. It prints a tally and a
 // checksum of every answer, and on standard error the time that it took.
+//
+// It drags by copying the day, cancelling the booking in the copy and checking each place. A calendar
+// should use clash_try_drag and clash_drag instead. This load is kept as it is so that its checksum
+// and its time can be compared across releases.
 #include "clash.h"
 #include <inttypes.h>
 #include <stdio.h>
