@@ -31,7 +31,7 @@ run_callers() {
   mkdir -p "$folder"
 
   # Callers link the archive alone, as README.md says, so don't add clash_rt.c here.
-  for program in calendar drag split close campus tests timing model; do
+  for program in calendar drag split close campus tests timing model_tests; do
     cc -O2 -Wall -Wextra -Werror -pthread -iquote dist/c -iquote include "hosts/c/$program.c" "$@" \
       dist/c/libclash.a -o "$folder/$program"
   done
@@ -43,7 +43,7 @@ run_callers() {
 
   "$folder/tests"
   "$folder/timing"
-  "$folder/model"
+  "$folder/model_tests"
 }
 
 run_callers dist/native

@@ -1,199 +1,29 @@
-// Compares the built library with a slot-by-slot model. The proofs are about the source, so this is
+// Compares the built library with the model in model.h. The proofs are about the source, so this is
 // what checks the machine code, on requests that the campus load never makes.
 #include "clash_drag.h"
+#include "generators.h"
+#include "helpers.h"
+#include "model.h"
 #include <assert.h>
 #include <pthread.h>
 #include <string.h>
 
-enum { slot_count = 288, building_count = 4, problem_count = 5, conflict_count = 4 };
+// ---- Comparing the library with the model ----
 
-// The diagonal isn't zero, and the journeys take from no time up to the most that a table can say.
-static const uint16_t journeys[building_count * building_count] = {
-    99, 3,  70, 1,
-    5,  99, 0,  33,
-    12, 2,  99, UINT16_MAX,
-    64, 7,  31, 99,
+enum {
+  conflict_count = clash_ConflictKind_strands_neighbours + 1,
+  problem_count = clash_Problem_not_booked + 1,
 };
-static const clash_TravelTable campus = {building_count, {journeys, building_count * building_count}};
-static const clash_TravelTable bad_table = {building_count, {journeys, building_count}};
 
-// ---- The model ----
-
-static bool is_booked(const clash_Day *day, int slot) {
-  return day->booked.data[slot / 32] >> slot % 32 & 1;
-}
-
-static void set_booked(clash_Day *day, int slot, bool value) {
-  if (is_booked(day, slot) != value) day->booked.data[slot / 32] ^= UINT32_C(1) << slot % 32;
-}
-
-static clash_Answer invalid(clash_Problem problem) {
-  return (clash_Answer){.kind = clash_Answer_invalid, .invalid = problem};
-}
-
-static clash_Answer conflict(clash_ConflictKind kind, int slot) {
-  return (clash_Answer){.kind = clash_Answer_conflict, .conflict = {kind, slot}};
-}
-
-static bool is_rushed(const clash_TravelTable *travel, int from, int to, int gap) {
-  return from != to && gap < travel->slots.data[from * travel->building_count + to];
-}
-
-static clash_Answer model_check(const clash_Day *day, const clash_Booking *booking,
-                                const clash_TravelTable *travel) {
-  int start = booking->start, end = start + booking->length, here = booking->building;
-  int count = travel->building_count;
-  if (booking->resource != day->resource) return invalid(clash_Problem_wrong_resource);
-  if (start < 0 || end <= start || end > slot_count) return invalid(clash_Problem_bad_slot_range);
-  if (travel->slots.size != (size_t)count * count) return invalid(clash_Problem_bad_travel_table);
-  if (here >= count) return invalid(clash_Problem_unknown_building);
-
-  for (int slot = start; slot < end; slot++) {
-    if (is_booked(day, slot)) return conflict(clash_ConflictKind_overlap, slot);
-  }
-  if (booking->is_half_day && booking->length < 48) {
-    return conflict(clash_ConflictKind_too_short_for_half_day, start);
-  }
-
-  int previous = start - 1, next = end;
-  while (previous >= 0 && !is_booked(day, previous)) previous--;
-  while (next < slot_count && !is_booked(day, next)) next++;
-  int from = previous >= 0 ? day->buildings.data[previous] : here;
-  int to = next < slot_count ? day->buildings.data[next] : here;
-  if (from >= count || to >= count) return invalid(clash_Problem_unknown_neighbour_building);
-  for (int slot = start; slot < end; slot++) {
-    if (is_rushed(travel, from, here, slot - previous - 1) ||
-        is_rushed(travel, here, to, next - slot - 1)) {
-      return conflict(clash_ConflictKind_missing_travel_buffer, slot);
-    }
-  }
-
-  int total = 0;
-  for (int slot = 0; slot < slot_count; slot++) total += is_booked(day, slot);
-  for (int slot = start; slot < end; slot++) {
-    if (++total > day->daily_cap) return conflict(clash_ConflictKind_daily_cap_exceeded, slot);
-  }
-  return (clash_Answer){.kind = clash_Answer_no_conflict};
-}
-
-// A day as a plain list of its bookings.
+// How often each answer was given.
 typedef struct {
-  clash_Booking held[slot_count];
-  int count, resource, daily_cap;
-} Diary;
-
-// Returns the day that has just the diary's bookings.
-static clash_Day day_of(const Diary *diary) {
-  clash_Day day = {.resource = diary->resource, .daily_cap = diary->daily_cap};
-  for (int at = 0; at < diary->count; at++) {
-    const clash_Booking *booking = &diary->held[at];
-    for (int slot = booking->start; slot < booking->start + booking->length; slot++) {
-      set_booked(&day, slot, true);
-      day.buildings.data[slot] = booking->building;
-    }
-  }
-  return day;
-}
-
-// Sets `at` to where the diary has the booking that's named, or else answers why it hasn't.
-static clash_Answer model_find(const Diary *diary, const clash_Booking *named, int *at) {
-  int start = named->start, end = start + named->length;
-  if (named->resource != diary->resource) return invalid(clash_Problem_wrong_resource);
-  if (start < 0 || end <= start || end > slot_count) return invalid(clash_Problem_bad_slot_range);
-  for (*at = 0; *at < diary->count; ++*at) {
-    const clash_Booking *held = &diary->held[*at];
-    if (held->id == named->id && held->start == start && held->length == named->length) {
-      return (clash_Answer){.kind = clash_Answer_no_conflict};
-    }
-  }
-  return invalid(clash_Problem_not_booked);
-}
-
-// Judges by the lists, and moves the booking if it may. `landing` is `home` for a move within a day.
-static clash_Answer model_move(Diary *home, const clash_Booking *named, Diary *landing,
-                               const clash_Place *to, const clash_TravelTable *travel) {
-  int start = named->start, at;
-  clash_Answer answer = model_find(home, named, &at);
-  if (answer.kind != clash_Answer_no_conflict) return answer;
-
-  Diary rest = *home;
-  rest.held[at] = rest.held[--rest.count];
-  clash_Booking moved = home->held[at];
-  moved.resource = to->resource, moved.building = to->building;
-  moved.start = to->start, moved.length = to->length;
-  clash_Day day = day_of(landing == home ? &rest : landing);
-  answer = model_check(&day, &moved, travel);
-  if (answer.kind != clash_Answer_no_conflict) return answer;
-
-  const clash_Booking *earlier = NULL, *later = NULL;
-  for (const clash_Booking *other = rest.held; other < rest.held + rest.count; other++) {
-    if (other->start < start && (!earlier || other->start > earlier->start)) earlier = other;
-    if (other->start > start && (!later || other->start < later->start)) later = other;
-  }
-  if (earlier && later && !(landing == home && earlier->start < to->start && to->start < later->start)) {
-    if (earlier->building >= travel->building_count || later->building >= travel->building_count) {
-      return invalid(clash_Problem_unknown_neighbour_building);
-    }
-    int gap = later->start - (earlier->start + earlier->length);
-    if (is_rushed(travel, earlier->building, later->building, gap)) {
-      return conflict(clash_ConflictKind_strands_neighbours, later->start);
-    }
-  }
-
-  *home = rest;
-  landing->held[landing->count++] = moved;
-  return answer;
-}
-
-// Judges by the list, and splits the booking if it may.
-static clash_Answer model_split(Diary *diary, const clash_Booking *named, int slot, uint32_t second_id) {
-  int at;
-  clash_Answer answer = model_find(diary, named, &at);
-  if (answer.kind != clash_Answer_no_conflict) return answer;
-
-  clash_Booking parts[] = {diary->held[at], diary->held[at]};
-  parts[0].length = slot - parts[0].start;
-  parts[1].id = second_id, parts[1].start = slot, parts[1].length -= parts[0].length;
-  if (parts[0].length < 1 || parts[1].length < 1) return invalid(clash_Problem_bad_slot_range);
-  for (int i = 0; i < 2; i++) {
-    if (parts[i].is_half_day && parts[i].length < 48) {
-      return conflict(clash_ConflictKind_too_short_for_half_day, parts[i].start);
-    }
-  }
-
-  diary->held[at] = parts[0];
-  diary->held[diary->count++] = parts[1];
-  return answer;
-}
-
-// ---- Comparing the library with it ----
-
-// How often each answer was given. A move has one more conflict than a check, and one more reason.
-typedef struct {
-  long accepted, conflicts[conflict_count + 1], problems[problem_count + 1];
+  long accepted, conflicts[conflict_count], problems[problem_count];
 } Tally;
 
 static void count_answer(Tally *tally, clash_Answer answer) {
   if (answer.kind == clash_Answer_no_conflict) tally->accepted++;
   if (answer.kind == clash_Answer_conflict) tally->conflicts[answer.conflict.kind]++;
   if (answer.kind == clash_Answer_invalid) tally->problems[answer.invalid]++;
-}
-
-static bool is_same_answer(clash_Answer a, clash_Answer b) {
-  if (a.kind != b.kind) return false;
-  if (a.kind == clash_Answer_invalid) return a.invalid == b.invalid;
-  if (a.kind == clash_Answer_no_conflict) return true;
-  return a.conflict.kind == b.conflict.kind && a.conflict.slot == b.conflict.slot;
-}
-
-static bool is_same_day(const clash_Day *a, const clash_Day *b) {
-  return a->resource == b->resource && a->daily_cap == b->daily_cap &&
-         !memcmp(&a->booked, &b->booked, sizeof a->booked) &&
-         !memcmp(&a->buildings, &b->buildings, sizeof a->buildings) &&
-         !memcmp(&a->first_slots, &b->first_slots, sizeof a->first_slots) &&
-         !memcmp(&a->last_slots, &b->last_slots, sizeof a->last_slots) &&
-         !memcmp(&a->ids, &b->ids, sizeof a->ids) &&
-         !memcmp(&a->half_days, &b->half_days, sizeof a->half_days);
 }
 
 // Checks, books, moves to where it is and cancels, on a copy of the day. The day was filled in by
@@ -205,11 +35,11 @@ static void compare(const clash_Day *day, const clash_Booking *booking,
   assert(is_same_answer(clash_check(day, booking, travel), answer));
   count_answer(tally, answer);
 
-  bool is_accepted = answer.kind == clash_Answer_no_conflict;
+  bool fits = answer.kind == clash_Answer_no_conflict;
   clash_Day actual = *day, expected = *day;
-  if (is_accepted) {
+  if (fits) {
     for (int slot = start; slot < end; slot++) {
-      set_booked(&expected, slot, true);
+      set_slot(&expected.booked, slot, true);
       expected.buildings.data[slot] = booking->building;
     }
     expected.first_slots.data[start / 32] |= UINT32_C(1) << start % 32;
@@ -224,44 +54,19 @@ static void compare(const clash_Day *day, const clash_Booking *booking,
                       is_same_answer(answer, invalid(clash_Problem_bad_slot_range));
   clash_Problem reason = is_misplaced ? answer.invalid : clash_Problem_not_booked;
   clash_Place same = {booking->resource, booking->building, start, booking->length};
-  if (!is_accepted) answer = invalid(reason);
+  if (!fits) answer = invalid(reason);
   assert(is_same_answer(clash_try_move(&actual, booking, (clash_DaySlice){0}, &same, travel), answer));
   assert(is_same_answer(clash_move(&actual, booking, (clash_MutableDaySlice){0}, &same, travel), answer));
   assert(is_same_day(&actual, &expected));
 
-  if (is_accepted) {
+  if (fits) {
     expected.booked = day->booked;
     expected.first_slots = day->first_slots;
     expected.last_slots = day->last_slots;
   }
   clash_ProblemOrNone problem = clash_unbook(&actual, booking);
-  assert(problem.is_some == !is_accepted && (is_accepted || problem.value == reason));
+  assert(problem.is_some == !fits && (fits || problem.value == reason));
   assert(is_same_day(&actual, &expected));
-}
-
-static int below(uint64_t *seed, int limit) {
-  *seed = *seed * 6364136223846793005u + 1442695040888963407u;
-  return (*seed >> 32) % limit;
-}
-
-// Now and then it's a building that the table doesn't have.
-static uint16_t any_building(uint64_t *seed) {
-  return below(seed, 16) == 0 ? building_count : below(seed, building_count);
-}
-
-// It's filled in by hand, so it may break the rules. Its free slots name a building that's unknown.
-static clash_Day any_day(uint64_t *seed) {
-  clash_Day day = {.resource = 7, .daily_cap = below(seed, 8) == 0 ? UINT16_MAX : below(seed, 300)};
-  memset(&day.buildings, 0xff, sizeof day.buildings);
-  for (int stays = below(seed, 7); stays > 0; stays--) {
-    int start = below(seed, slot_count), end = start + 1 + below(seed, 40);
-    uint16_t building = any_building(seed);
-    for (int slot = start; slot < end && slot < slot_count; slot++) {
-      set_booked(&day, slot, true);
-      day.buildings.data[slot] = building;
-    }
-  }
-  return day;
 }
 
 // Drags a booking from before the day to after it, and changes it at each step.
@@ -286,9 +91,14 @@ static void test_generated_days(void) {
     drag_across(&day, &seed, &tally);
   }
 
+  // A check gives every answer but the two that are about a booking that's already there.
   assert(tally.accepted > 1000);
-  for (int kind = 0; kind < conflict_count; kind++) assert(tally.conflicts[kind] > 1000);
-  for (int problem = 0; problem < problem_count; problem++) assert(tally.problems[problem] > 1000);
+  for (int kind = 0; kind < conflict_count; kind++) {
+    if (kind != clash_ConflictKind_strands_neighbours) assert(tally.conflicts[kind] > 1000);
+  }
+  for (int problem = 0; problem < problem_count; problem++) {
+    if (problem != clash_Problem_not_booked) assert(tally.problems[problem] > 1000);
+  }
 }
 
 // The model is a plain list of bookings. There are few ids and the bookings are mostly short, so
@@ -337,7 +147,7 @@ static void test_a_day_agrees_with_a_list_of_its_bookings(void) {
     }
 
     for (at = 0; at < count; at++) {
-      for (int i = 0; i < held[at].length; i++) set_booked(&expected, held[at].start + i, true);
+      for (int i = 0; i < held[at].length; i++) set_slot(&expected.booked, held[at].start + i, true);
     }
     assert(!memcmp(&day.booked, &expected.booked, sizeof day.booked));
   }
@@ -356,41 +166,6 @@ static void assert_agrees(const clash_Day *day, const Diary *diary) {
     assert((day->half_days.data[booking->start / 32] >> booking->start % 32 & 1) == booking->is_half_day);
     assert(!clash_unbook(&emptied, booking).is_some);
   }
-}
-
-// Loads bookings that follow one another closely, so the day may be short of time or over its cap.
-static clash_Day any_loaded_day(uint64_t *seed, int resource, Diary *diary) {
-  enum { count = building_count + 1 };
-  static const uint16_t zeros[count * count];
-  const clash_TravelTable no_travel = {count, {zeros, count * count}};
-
-  clash_Day day = {.resource = resource, .daily_cap = slot_count};
-  *diary = (Diary){.resource = resource, .daily_cap = below(seed, 400)};
-  for (int left = below(seed, 8), start = below(seed, 200); left > 0; left--) {
-    clash_Booking booking = {.resource = resource, .building = any_building(seed), .start = start};
-    booking.id = below(seed, 2);
-    booking.is_half_day = below(seed, 6) == 0;
-    booking.length = booking.is_half_day ? 48 + below(seed, 4) : 1 + below(seed, 6);
-    if (clash_book(&day, &booking, &no_travel).kind != clash_Answer_no_conflict) break;
-    diary->held[diary->count++] = booking;
-    start += booking.length + below(seed, 6);
-  }
-  day.daily_cap = diary->daily_cap;
-  return day;
-}
-
-// Names one of the diary's bookings, or now and then gets that nearly right.
-static clash_Booking any_name(const Diary *diary, uint64_t *seed) {
-  clash_Booking named = diary->held[below(seed, diary->count)];
-  named.is_half_day = below(seed, 2);
-  switch (below(seed, 24)) {
-    case 0: named.resource++; break;
-    case 1: named.id++; break;
-    case 2: named.length--; break;
-    case 3: named.length++; break;
-    case 4: named.start++, named.length--; break;
-  }
-  return named;
 }
 
 // Tries and makes one move among the days, and often names a booking or a place that's nearly right.
@@ -432,8 +207,8 @@ static void test_moves_agree_with_lists_of_bookings(void) {
   }
 
   assert(tally.accepted > 10000);
-  for (int kind = 0; kind <= conflict_count; kind++) assert(tally.conflicts[kind] > 1000);
-  for (int problem = 0; problem <= problem_count; problem++) assert(tally.problems[problem] > 1000);
+  for (int kind = 0; kind < conflict_count; kind++) assert(tally.conflicts[kind] > 1000);
+  for (int problem = 0; problem < problem_count; problem++) assert(tally.problems[problem] > 1000);
 }
 
 // The two days are alike to the byte before each move, so only their addresses tell them apart.
@@ -505,16 +280,6 @@ static void test_splits_among_moves_agree_with_lists_of_bookings(void) {
 
 // ---- Edits by hand between requests ----
 
-// Bookings and edits begin and end on a coarse grid, so that they often overlap, touch or repeat.
-enum { cell_count = 8 };
-typedef struct { int start, cell_size; } Grid;
-
-static clash_Booking any_on_grid(Grid grid, uint64_t *seed) {
-  int first = below(seed, cell_count), cells = 1 + below(seed, cell_count - first);
-  return (clash_Booking){
-      .start = grid.start + first * grid.cell_size, .length = cells * grid.cell_size, .id = below(seed, 2)};
-}
-
 // A day's booked slots, and a list of the bookings that haven't ended, whether or not they're held.
 typedef struct {
   clash_Day slots;
@@ -522,7 +287,7 @@ typedef struct {
 } Ledger;
 
 static void set_slots(clash_Day *day, const clash_Booking *range, bool value) {
-  for (int i = 0; i < range->length; i++) set_booked(day, range->start + i, value);
+  for (int i = 0; i < range->length; i++) set_slot(&day->booked, range->start + i, value);
 }
 
 // Takes the booking off the list and frees its slots, if it's on the list and they're all booked.
@@ -655,7 +420,7 @@ static void *keep_dragging(void *context) {
 static void test_threads_share_a_day_and_a_table_without_a_lock(void) {
   enum { thread_count = 4 };
   clash_Day day = {.daily_cap = 40};
-  for (int slot = 120; slot < 132; slot++) set_booked(&day, slot, true);
+  for (int slot = 120; slot < 132; slot++) set_slot(&day.booked, slot, true);
 
   Dragger draggers[thread_count];
   for (int i = 0; i < thread_count; i++) {
