@@ -7,6 +7,8 @@
 
 enum { slot_count = 288 };
 
+static const clash_Answer no_conflict = {.kind = clash_Answer_no_conflict};
+
 static clash_Answer invalid(clash_Problem problem) {
   return (clash_Answer){.kind = clash_Answer_invalid, .invalid = problem};
 }
@@ -17,6 +19,20 @@ static clash_Answer conflict(clash_ConflictKind kind, int slot) {
 
 static bool is_rushed(const clash_TravelTable *travel, int from, int to, int gap) {
   return from != to && gap < travel->slots.data[from * travel->building_count + to];
+}
+
+// Returns the last booked slot before `end`, or -1.
+static int previous_booked(const clash_Day *day, int end) {
+  int slot = end - 1;
+  while (slot >= 0 && !is_booked(day, slot)) slot--;
+  return slot;
+}
+
+// Returns the first booked slot from `start` on, or slot_count.
+static int next_booked(const clash_Day *day, int start) {
+  int slot = start;
+  while (slot < slot_count && !is_booked(day, slot)) slot++;
+  return slot;
 }
 
 static clash_Answer model_check(const clash_Day *day, const clash_Booking *booking,
@@ -35,9 +51,7 @@ static clash_Answer model_check(const clash_Day *day, const clash_Booking *booki
     return conflict(clash_ConflictKind_too_short_for_half_day, start);
   }
 
-  int previous = start - 1, next = end;
-  while (previous >= 0 && !is_booked(day, previous)) previous--;
-  while (next < slot_count && !is_booked(day, next)) next++;
+  int previous = previous_booked(day, start), next = next_booked(day, end);
   int from = previous >= 0 ? day->buildings.data[previous] : here;
   int to = next < slot_count ? day->buildings.data[next] : here;
   if (from >= count || to >= count) return invalid(clash_Problem_unknown_neighbour_building);
@@ -53,85 +67,108 @@ static clash_Answer model_check(const clash_Day *day, const clash_Booking *booki
   for (int slot = start; slot < end; slot++) {
     if (++total > day->daily_cap) return conflict(clash_ConflictKind_daily_cap_exceeded, slot);
   }
-  return (clash_Answer){.kind = clash_Answer_no_conflict};
+  return no_conflict;
 }
 
-// A day as a plain list of its bookings.
+// A day as its slots, and a plain list of the bookings that haven't ended.
 typedef struct {
-  clash_Booking held[slot_count];
-  int count, resource, daily_cap;
+  clash_Day slots;  // Only its resource, daily_cap, booked and buildings are used.
+  clash_Booking live[slot_count];
+  int count;
 } Diary;
 
-// Returns the day that has just the diary's bookings.
-static clash_Day day_of(const Diary *diary) {
-  clash_Day day = {.resource = diary->resource, .daily_cap = diary->daily_cap};
+// Returns where the list has the booking that's named, or -1. Its slots may have been freed by hand.
+static int find_live(const Diary *diary, const clash_Booking *named) {
   for (int at = 0; at < diary->count; at++) {
-    const clash_Booking *booking = &diary->held[at];
-    for (int slot = booking->start; slot < booking->start + booking->length; slot++) {
-      set_slot(&day.booked, slot, true);
-      day.buildings.data[slot] = booking->building;
-    }
+    const clash_Booking *live = &diary->live[at];
+    if (live->id == named->id && live->start == named->start && live->length == named->length) return at;
   }
-  return day;
+  return -1;
 }
 
-// Sets `at` to where the diary has the booking that's named, or else answers why it hasn't.
+static bool is_all_booked(const clash_Day *day, const clash_Booking *booking) {
+  for (int i = 0; i < booking->length; i++) {
+    if (!is_booked(day, booking->start + i)) return false;
+  }
+  return true;
+}
+
+// Sets `at` to where the diary has the booking that's named, or else answers why it isn't held.
 static clash_Answer model_find(const Diary *diary, const clash_Booking *named, int *at) {
   int start = named->start, end = start + named->length;
-  if (named->resource != diary->resource) return invalid(clash_Problem_wrong_resource);
+  if (named->resource != diary->slots.resource) return invalid(clash_Problem_wrong_resource);
   if (start < 0 || end <= start || end > slot_count) return invalid(clash_Problem_bad_slot_range);
-  for (*at = 0; *at < diary->count; ++*at) {
-    const clash_Booking *held = &diary->held[*at];
-    if (held->id == named->id && held->start == start && held->length == named->length) {
-      return (clash_Answer){.kind = clash_Answer_no_conflict};
-    }
-  }
-  return invalid(clash_Problem_not_booked);
+  *at = find_live(diary, named);
+  return *at >= 0 && is_all_booked(&diary->slots, named) ? no_conflict : invalid(clash_Problem_not_booked);
 }
 
-// Judges by the lists, and moves the booking if it may. `landing` is `home` for a move within a day.
-static clash_Answer model_move(Diary *home, const clash_Booking *named, Diary *landing,
-                               const clash_Place *to, const clash_TravelTable *travel) {
-  int start = named->start, at;
-  clash_Answer answer = model_find(home, named, &at);
-  if (answer.kind != clash_Answer_no_conflict) return answer;
+// Adds the booking if it's acceptable, which ends any other that had one of its slots.
+static clash_Answer model_book(Diary *diary, const clash_Booking *added, const clash_TravelTable *travel) {
+  clash_Answer answer = model_check(&diary->slots, added, travel);
+  if (!is_accepted(answer)) return answer;
 
-  Diary rest = *home;
-  rest.held[at] = rest.held[--rest.count];
-  clash_Booking moved = home->held[at];
-  moved.resource = to->resource, moved.building = to->building;
-  moved.start = to->start, moved.length = to->length;
-  clash_Day day = day_of(landing == home ? &rest : landing);
-  answer = model_check(&day, &moved, travel);
-  if (answer.kind != clash_Answer_no_conflict) return answer;
-
-  const clash_Booking *earlier = NULL, *later = NULL;
-  for (const clash_Booking *other = rest.held; other < rest.held + rest.count; other++) {
-    if (other->start < start && (!earlier || other->start > earlier->start)) earlier = other;
-    if (other->start > start && (!later || other->start < later->start)) later = other;
-  }
-  if (earlier && later && !(landing == home && earlier->start < to->start && to->start < later->start)) {
-    if (earlier->building >= travel->building_count || later->building >= travel->building_count) {
-      return invalid(clash_Problem_unknown_neighbour_building);
-    }
-    int gap = later->start - (earlier->start + earlier->length);
-    if (is_rushed(travel, earlier->building, later->building, gap)) {
-      return conflict(clash_ConflictKind_strands_neighbours, later->start);
+  for (int at = diary->count - 1; at >= 0; at--) {
+    const clash_Booking *other = &diary->live[at];
+    if (other->start < added->start + added->length && added->start < other->start + other->length) {
+      diary->live[at] = diary->live[--diary->count];
     }
   }
-
-  *home = rest;
-  landing->held[landing->count++] = moved;
+  diary->live[diary->count++] = *added;
+  mark_by_hand(&diary->slots, added->start, added->length, added->building);
   return answer;
 }
 
-// Judges by the list, and splits the booking if it may.
+static clash_Answer model_unbook(Diary *diary, const clash_Booking *named) {
+  int at;
+  clash_Answer answer = model_find(diary, named, &at);
+  if (!is_accepted(answer)) return answer;
+
+  free_by_hand(&diary->slots, named->start, named->length);
+  diary->live[at] = diary->live[--diary->count];
+  return answer;
+}
+
+// Answers whether there's time to get from one booked slot straight to the other.
+static clash_Answer model_journey(const clash_Day *day, int previous, int next,
+                                  const clash_TravelTable *travel) {
+  int from = day->buildings.data[previous], to = day->buildings.data[next];
+  if (from >= travel->building_count || to >= travel->building_count) {
+    return invalid(clash_Problem_unknown_neighbour_building);
+  }
+  bool is_stranded = is_rushed(travel, from, to, next - previous - 1);
+  return is_stranded ? conflict(clash_ConflictKind_strands_neighbours, next) : no_conflict;
+}
+
+// Moves the booking if it may. `landing` is `home` for a move within a day.
+static clash_Answer model_move(Diary *home, const clash_Booking *named, Diary *landing,
+                               const clash_Place *to, const clash_TravelTable *travel) {
+  Diary rest = *home;
+  clash_Answer answer = model_unbook(&rest, named);
+  if (!is_accepted(answer)) return answer;
+
+  clash_Booking moved = home->live[find_live(home, named)];
+  moved.resource = to->resource, moved.building = to->building;
+  moved.start = to->start, moved.length = to->length;
+  answer = model_check(landing == home ? &rest.slots : &landing->slots, &moved, travel);
+  if (!is_accepted(answer)) return answer;
+
+  int previous = previous_booked(&rest.slots, named->start), next = next_booked(&rest.slots, named->start);
+  bool stays_between = landing == home && previous < to->start && to->start < next;
+  if (previous >= 0 && next < slot_count && !stays_between) {
+    answer = model_journey(&rest.slots, previous, next, travel);
+    if (!is_accepted(answer)) return answer;
+  }
+
+  *home = rest;
+  return model_book(landing, &moved, travel);
+}
+
 static clash_Answer model_split(Diary *diary, const clash_Booking *named, int slot, uint32_t second_id) {
   int at;
   clash_Answer answer = model_find(diary, named, &at);
-  if (answer.kind != clash_Answer_no_conflict) return answer;
+  if (!is_accepted(answer)) return answer;
 
-  clash_Booking parts[] = {diary->held[at], diary->held[at]};
+  clash_Booking parts[] = {diary->live[at], diary->live[at]};
   parts[0].length = slot - parts[0].start;
   parts[1].id = second_id, parts[1].start = slot, parts[1].length -= parts[0].length;
   if (parts[0].length < 1 || parts[1].length < 1) return invalid(clash_Problem_bad_slot_range);
@@ -141,8 +178,8 @@ static clash_Answer model_split(Diary *diary, const clash_Booking *named, int sl
     }
   }
 
-  diary->held[at] = parts[0];
-  diary->held[diary->count++] = parts[1];
+  diary->live[at] = parts[0];
+  diary->live[diary->count++] = parts[1];
   return answer;
 }
 

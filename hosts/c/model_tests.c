@@ -8,8 +8,6 @@
 #include <pthread.h>
 #include <string.h>
 
-// ---- Comparing the library with the model ----
-
 enum {
   conflict_count = clash_ConflictKind_strands_neighbours + 1,
   problem_count = clash_Problem_not_booked + 1,
@@ -25,6 +23,12 @@ static void count_answer(Tally *tally, clash_Answer answer) {
   if (answer.kind == clash_Answer_conflict) tally->conflicts[answer.conflict.kind]++;
   if (answer.kind == clash_Answer_invalid) tally->problems[answer.invalid]++;
 }
+
+static clash_Answer as_answer(clash_ProblemOrNone problem) {
+  return problem.is_some ? invalid(problem.value) : no_conflict;
+}
+
+// ---- One request, on a day that's filled in by hand ----
 
 // Checks, books, moves to where it is and cancels, on a copy of the day. The day was filled in by
 // hand, so the booking can only be moved or cancelled if it was just accepted.
@@ -81,8 +85,6 @@ static void drag_across(const clash_Day *day, uint64_t *seed, Tally *tally) {
   }
 }
 
-// ---- The tests ----
-
 static void test_generated_days(void) {
   uint64_t seed = 1;
   Tally tally = {0};
@@ -100,292 +102,6 @@ static void test_generated_days(void) {
     if (problem != clash_Problem_not_booked) assert(tally.problems[problem] > 1000);
   }
 }
-
-// The model is a plain list of bookings. There are few ids and the bookings are mostly short, so
-// they often touch, and a cancellation often nearly names one.
-static void test_a_day_agrees_with_a_list_of_its_bookings(void) {
-  const uint32_t ids[] = {0, UINT16_MAX, UINT32_MAX};
-  uint64_t seed = 1;
-  clash_Day day = {.daily_cap = slot_count};
-  clash_Booking held[slot_count], latest_cancelled = {.length = 1};
-  int count = 0, cancelled = 0, refused = 0;
-  for (int step = 0; step < 200000; step++) {
-    clash_Booking booking = {.start = below(&seed, slot_count)};
-    booking.length = 1 + below(&seed, below(&seed, 8) == 0 ? slot_count : 6);
-    booking.id = ids[below(&seed, 3)];
-    if (count == 0 || below(&seed, 3) > 0) {
-      if (clash_book(&day, &booking, &campus).kind == clash_Answer_no_conflict) held[count++] = booking;
-      continue;
-    }
-
-    clash_Booking request = held[below(&seed, count)];
-    switch (below(&seed, 6)) {
-      case 0: request = latest_cancelled; break;
-      case 1: request.id = booking.id; break;
-      case 2: request.length = booking.length; break;
-      case 3: request.start++, request.length--; break;
-    }
-
-    int at = 0;
-    while (at < count && (held[at].id != request.id || held[at].start != request.start ||
-                          held[at].length != request.length)) {
-      at++;
-    }
-
-    clash_Day before = day, expected = {0};
-    clash_ProblemOrNone problem = clash_unbook(&day, &request);
-    if (at < count) {
-      assert(!problem.is_some);
-      latest_cancelled = request;
-      held[at] = held[--count];
-      cancelled++;
-    } else {
-      bool is_inside = request.length > 0 && request.start + request.length <= slot_count;
-      assert(problem.is_some && is_same_day(&day, &before));
-      assert(problem.value == (is_inside ? clash_Problem_not_booked : clash_Problem_bad_slot_range));
-      refused += is_inside;
-    }
-
-    for (at = 0; at < count; at++) {
-      for (int i = 0; i < held[at].length; i++) set_slot(&expected.booked, held[at].start + i, true);
-    }
-    assert(!memcmp(&day.booked, &expected.booked, sizeof day.booked));
-  }
-
-  assert(cancelled > 10000 && refused > 10000);
-}
-
-// The day has the diary's bookings and no other slots, each in its building and with its flag.
-static void assert_agrees(const clash_Day *day, const Diary *diary) {
-  clash_Day expected = day_of(diary), emptied = *day;
-  assert(!memcmp(&day->booked, &expected.booked, sizeof day->booked));
-  for (int slot = 0; slot < slot_count; slot++) {
-    assert(!is_booked(day, slot) || day->buildings.data[slot] == expected.buildings.data[slot]);
-  }
-  for (const clash_Booking *booking = diary->held; booking < diary->held + diary->count; booking++) {
-    assert((day->half_days.data[booking->start / 32] >> booking->start % 32 & 1) == booking->is_half_day);
-    assert(!clash_unbook(&emptied, booking).is_some);
-  }
-}
-
-// Tries and makes one move among the days, and often names a booking or a place that's nearly right.
-static void compare_any_move(clash_Day *days, Diary *diaries, int day_count, uint64_t *seed, Tally *tally) {
-  int home = below(seed, day_count), over = below(seed, 2) ? home : below(seed, day_count);
-  if (diaries[home].count == 0) return;
-  clash_Booking named = any_name(&diaries[home], seed);
-
-  clash_Place to = {.resource = days[over].resource + (below(seed, 32) == 0)};
-  to.building = below(seed, 2) ? named.building : any_building(seed);
-  to.start = below(seed, 2) ? named.start - 8 + below(seed, 17) : below(seed, slot_count);
-  to.length = named.length - 2 + below(seed, 5);
-  const clash_TravelTable *travel = below(seed, 32) == 0 ? &bad_table : &campus;
-
-  clash_Day home_before = days[home], over_before = days[over];
-  clash_Answer answer = model_move(&diaries[home], &named, &diaries[over], &to, travel);
-  count_answer(tally, answer);
-  assert(is_same_answer(clash_try_drag(&days[home], &named, &days[over], &to, travel), answer));
-  assert(is_same_day(&days[home], &home_before) && is_same_day(&days[over], &over_before));
-  assert(is_same_answer(clash_drag(&days[home], &named, &days[over], &to, travel), answer));
-  if (answer.kind == clash_Answer_no_conflict) {
-    assert_agrees(&days[home], &diaries[home]);
-    assert_agrees(&days[over], &diaries[over]);
-  } else {
-    assert(is_same_day(&days[home], &home_before) && is_same_day(&days[over], &over_before));
-  }
-}
-
-// Two of the days are one resource's, on different dates.
-static void test_moves_agree_with_lists_of_bookings(void) {
-  enum { day_count = 3 };
-  uint64_t seed = 1;
-  Tally tally = {0};
-  for (int round = 0; round < 10000; round++) {
-    clash_Day days[day_count];
-    Diary diaries[day_count];
-    for (int i = 0; i < day_count; i++) days[i] = any_loaded_day(&seed, 7 + i / 2, &diaries[i]);
-    for (int step = 0; step < 50; step++) compare_any_move(days, diaries, day_count, &seed, &tally);
-  }
-
-  assert(tally.accepted > 10000);
-  for (int kind = 0; kind < conflict_count; kind++) assert(tally.conflicts[kind] > 1000);
-  for (int problem = 0; problem < problem_count; problem++) assert(tally.problems[problem] > 1000);
-}
-
-// The two days are alike to the byte before each move, so only their addresses tell them apart.
-static void test_moves_tell_a_day_from_its_copy(void) {
-  enum { day_count = 2 };
-  uint64_t seed = 1;
-  Tally tally = {0};
-  for (int round = 0; round < 50000; round++) {
-    clash_Day days[day_count];
-    Diary diaries[day_count];
-    days[0] = any_loaded_day(&seed, 7, &diaries[0]);
-    memcpy(&days[1], &days[0], sizeof days[0]);
-    diaries[1] = diaries[0];
-    compare_any_move(days, diaries, day_count, &seed, &tally);
-  }
-
-  assert(tally.accepted > 1000 && tally.conflicts[clash_ConflictKind_overlap] > 1000);
-}
-
-// Splits a booking at a slot that's inside it or nearly so.
-static void compare_any_split(clash_Day *day, Diary *diary, uint64_t *seed, Tally *tally) {
-  if (diary->count == 0) return;
-  clash_Booking named = any_name(diary, seed);
-  named.building = any_building(seed);
-  int slot = named.start - 1 + below(seed, named.length + 3);
-  uint32_t second_id = below(seed, 3);
-
-  clash_Day before = *day;
-  clash_Answer answer = model_split(diary, &named, slot, second_id);
-  count_answer(tally, answer);
-  assert(is_same_answer(clash_split(day, &named, slot, second_id), answer));
-  if (answer.kind == clash_Answer_no_conflict) {
-    assert_agrees(day, diary);
-    assert(clash_unbook(day, &named).is_some);
-  } else {
-    assert(is_same_day(day, &before));
-  }
-}
-
-// The third day starts with a half day that's long enough to split. The moves leave old ids and
-// flags behind in slots where a second part may later begin.
-static void test_splits_among_moves_agree_with_lists_of_bookings(void) {
-  enum { day_count = 3 };
-  uint64_t seed = 1;
-  Tally splits = {0}, moves = {0};
-  for (int round = 0; round < 4000; round++) {
-    clash_Day days[day_count];
-    Diary diaries[day_count];
-    for (int i = 0; i < 2; i++) days[i] = any_loaded_day(&seed, 7, &diaries[i]);
-    clash_Booking half_day = {.resource = 8, .building = 1, .start = below(&seed, 100), .is_half_day = true};
-    half_day.length = 94 + below(&seed, 90);
-    days[2] = (clash_Day){.resource = 8, .daily_cap = slot_count};
-    diaries[2] = (Diary){.held = {half_day}, .count = 1, .resource = 8, .daily_cap = slot_count};
-    assert(clash_book(&days[2], &half_day, &campus).kind == clash_Answer_no_conflict);
-
-    for (int step = 0; step < 50; step++) {
-      compare_any_move(days, diaries, day_count, &seed, &moves);
-      int i = below(&seed, day_count);
-      compare_any_split(&days[i], &diaries[i], &seed, &splits);
-    }
-  }
-
-  assert(splits.accepted > 10000 && moves.accepted > 10000);
-  assert(splits.conflicts[clash_ConflictKind_too_short_for_half_day] > 1000);
-  assert(splits.problems[clash_Problem_wrong_resource] > 1000);
-  assert(splits.problems[clash_Problem_bad_slot_range] > 1000);
-  assert(splits.problems[clash_Problem_not_booked] > 1000);
-}
-
-// ---- Edits by hand between requests ----
-
-// A day's booked slots, and a list of the bookings that haven't ended, whether or not they're held.
-typedef struct {
-  clash_Day slots;
-  Diary live;
-} Ledger;
-
-static void set_slots(clash_Day *day, const clash_Booking *range, bool value) {
-  for (int i = 0; i < range->length; i++) set_slot(&day->booked, range->start + i, value);
-}
-
-// Takes the booking off the list and frees its slots, if it's on the list and they're all booked.
-static bool ledger_remove(Ledger *ledger, const clash_Booking *named) {
-  int at;
-  if (model_find(&ledger->live, named, &at).kind != clash_Answer_no_conflict) return false;
-  for (int i = 0; i < named->length; i++) {
-    if (!is_booked(&ledger->slots, named->start + i)) return false;
-  }
-  ledger->live.held[at] = ledger->live.held[--ledger->live.count];
-  set_slots(&ledger->slots, named, false);
-  return true;
-}
-
-// Adds the booking if it's acceptable, which ends any other that had one of its slots.
-static clash_Answer ledger_add(Ledger *ledger, const clash_Booking *added) {
-  clash_Answer answer = model_check(&ledger->slots, added, &campus);
-  if (answer.kind != clash_Answer_no_conflict) return answer;
-  Diary *live = &ledger->live;
-  for (int at = live->count - 1; at >= 0; at--) {
-    const clash_Booking *other = &live->held[at];
-    if (other->start < added->start + added->length && added->start < other->start + other->length) {
-      live->held[at] = live->held[--live->count];
-    }
-  }
-  live->held[live->count++] = *added;
-  set_slots(&ledger->slots, added, true);
-  return answer;
-}
-
-// With every slot marked, the bookings on the list can be cancelled, and no other on the grid can.
-static void assert_agrees_with_ledger(const clash_Day *day, const Ledger *ledger, Grid grid) {
-  assert(!memcmp(&day->booked, &ledger->slots.booked, sizeof day->booked));
-  clash_Day full = *day;
-  memset(&full.booked, 0xff, sizeof full.booked);
-  for (int first = 0; first < cell_count; first++) {
-    for (int cells = 1; first + cells <= cell_count; cells++) {
-      clash_Booking named = {.start = grid.start + first * grid.cell_size, .length = cells * grid.cell_size};
-      for (int at; named.id < 2; named.id++) {
-        bool is_live = model_find(&ledger->live, &named, &at).kind == clash_Answer_no_conflict;
-        assert(clash_unbook(&full, &named).is_some == !is_live);
-      }
-    }
-  }
-}
-
-// Makes one edit or request, on one of the two days or between them.
-static void compare_any_event(clash_Day *days, Ledger *ledgers, Grid grid, uint64_t *seed, Tally *tally) {
-  enum { freeing, marking, booking, cancelling, moving, splitting, kind_count };
-  int kind = below(seed, kind_count), home = below(seed, 2), over = below(seed, 2);
-  clash_Day *day = &days[home];
-  Ledger *ledger = &ledgers[home], rest = *ledger;
-  clash_Booking range = any_on_grid(grid, seed), named = any_on_grid(grid, seed);
-  if (ledger->live.count > 0 && below(seed, 4) > 0) named = ledger->live.held[below(seed, ledger->live.count)];
-  bool is_held = ledger_remove(&rest, &named);
-  clash_Answer answer = invalid(clash_Problem_not_booked);
-
-  if (kind == freeing || kind == marking) {
-    set_slots(day, &range, kind == marking);
-    set_slots(&ledger->slots, &range, kind == marking);
-  } else if (kind == booking) {
-    assert(is_same_answer(clash_book(day, &range, &campus), ledger_add(ledger, &range)));
-  } else if (kind == cancelling) {
-    assert(clash_unbook(day, &named).is_some == !is_held);
-    *ledger = rest;
-  } else if (kind == moving) {
-    range.id = named.id;
-    if (is_held) answer = ledger_add(over == home ? &rest : &ledgers[over], &range);
-    if (answer.kind == clash_Answer_no_conflict) *ledger = rest;
-    clash_Place to = {.start = range.start, .length = range.length};
-    assert(is_same_answer(clash_try_drag(day, &named, &days[over], &to, &campus), answer));
-    assert(is_same_answer(clash_drag(day, &named, &days[over], &to, &campus), answer));
-    count_answer(tally, answer);
-  } else {
-    if (is_held) answer = model_split(&ledger->live, &named, range.start, range.id);
-    assert(is_same_answer(clash_split(day, &named, range.start, range.id), answer));
-  }
-}
-
-static void test_days_edited_by_hand_agree_with_lists_of_bookings(void) {
-  uint64_t seed = 1;
-  Tally moves = {0};
-  for (int round = 0; round < 3000; round++) {
-    Grid grid = {.cell_size = below(&seed, 2) ? 1 : 1 + below(&seed, slot_count / cell_count)};
-    grid.start = below(&seed, slot_count - cell_count * grid.cell_size + 1);
-    const clash_Day empty = {.daily_cap = slot_count};
-    clash_Day days[] = {empty, empty};
-    Ledger ledgers[] = {{.slots = empty}, {.slots = empty}};
-    for (int step = 0; step < 60; step++) {
-      compare_any_event(days, ledgers, grid, &seed, &moves);
-      for (int i = 0; i < 2; i++) assert_agrees_with_ledger(&days[i], &ledgers[i], grid);
-    }
-  }
-
-  assert(moves.accepted > 1000 && moves.problems[clash_Problem_not_booked] > 1000);
-}
-
-// ---- Long ranges, and threads ----
 
 // Long ranges are compiled to vector code, some of which only runs for most of a day.
 static void test_every_range_of_an_empty_day_and_a_full_one(void) {
@@ -430,13 +146,248 @@ static void test_threads_share_a_day_and_a_table_without_a_lock(void) {
   for (int i = 0; i < thread_count; i++) assert(!pthread_join(draggers[i].thread, NULL));
 }
 
+// ---- Making each request of both the library and the model ----
+
+typedef struct {
+  clash_Day day;
+  Diary diary;
+} Twins;
+
+static Twins loaded(Diary diary) {
+  clash_Day day = {.resource = diary.slots.resource, .daily_cap = slot_count};
+  for (int at = 0; at < diary.count; at++) assert(is_accepted(clash_book(&day, &diary.live[at], &no_travel)));
+  day.daily_cap = diary.slots.daily_cap;
+  return (Twins){day, diary};
+}
+
+static Twins empty_twins(int resource) {
+  return loaded((Diary){.slots = {.resource = resource, .daily_cap = slot_count}});
+}
+
+// The day has the diary's slots in their buildings, and its bookings with their flags. Just those
+// whose slots are all booked can be cancelled.
+static void assert_agree(const Twins *twins) {
+  const clash_Day *day = &twins->day, *expected = &twins->diary.slots;
+  assert(has_same_slots(day, expected));
+  for (int slot = 0; slot < slot_count; slot++) {
+    assert(!is_booked(day, slot) || day->buildings.data[slot] == expected->buildings.data[slot]);
+  }
+
+  clash_Day emptied = *day;
+  for (int at = 0; at < twins->diary.count; at++) {
+    const clash_Booking *booking = &twins->diary.live[at];
+    assert(has_slot(&day->half_days, booking->start) == booking->is_half_day);
+    assert(clash_unbook(&emptied, booking).is_some == !is_all_booked(expected, booking));
+  }
+}
+
+static void assert_outcome(const Twins *twins, const clash_Day *before, clash_Answer answer) {
+  if (is_accepted(answer)) {
+    assert_agree(twins);
+  } else {
+    assert(is_same_day(&twins->day, before));
+  }
+}
+
+static clash_Answer compare_book(Twins *twins, const clash_Booking *booking) {
+  clash_Day before = twins->day;
+  clash_Answer answer = model_book(&twins->diary, booking, &campus);
+  assert(is_same_answer(clash_book(&twins->day, booking, &campus), answer));
+  assert_outcome(twins, &before, answer);
+  return answer;
+}
+
+static clash_Answer compare_unbook(Twins *twins, const clash_Booking *named) {
+  clash_Day before = twins->day;
+  clash_Answer answer = model_unbook(&twins->diary, named);
+  assert(is_same_answer(as_answer(clash_unbook(&twins->day, named)), answer));
+  assert_outcome(twins, &before, answer);
+  return answer;
+}
+
+static clash_Answer compare_move(Twins *home, const clash_Booking *named, Twins *over,
+                                 const clash_Place *to, const clash_TravelTable *travel) {
+  clash_Day home_before = home->day, over_before = over->day;
+  clash_Answer answer = model_move(&home->diary, named, &over->diary, to, travel);
+  assert(is_same_answer(clash_try_drag(&home->day, named, &over->day, to, travel), answer));
+  assert(is_same_day(&home->day, &home_before) && is_same_day(&over->day, &over_before));
+  assert(is_same_answer(clash_drag(&home->day, named, &over->day, to, travel), answer));
+  assert_outcome(home, &home_before, answer);
+  assert_outcome(over, &over_before, answer);
+  return answer;
+}
+
+static clash_Answer compare_split(Twins *twins, const clash_Booking *named, int slot, uint32_t second_id) {
+  clash_Day before = twins->day;
+  clash_Answer answer = model_split(&twins->diary, named, slot, second_id);
+  assert(is_same_answer(clash_split(&twins->day, named, slot, second_id), answer));
+  assert_outcome(twins, &before, answer);
+  if (is_accepted(answer)) assert(clash_unbook(&twins->day, named).is_some);
+  return answer;
+}
+
+// ---- Long runs of requests ----
+
+static void test_a_day_agrees_with_a_list_of_its_bookings(void) {
+  uint64_t seed = 1;
+  Tally tally = {0};
+  Twins twins = empty_twins(0);
+  clash_Booking latest_cancelled = {.length = 1};
+  for (int step = 0; step < 200000; step++) {
+    clash_Booking booking = any_short_booking(&seed);
+    if (twins.diary.count == 0 || below(&seed, 3) > 0) {
+      compare_book(&twins, &booking);
+      continue;
+    }
+
+    clash_Booking named = any_cancellation(&twins.diary, latest_cancelled, booking, &seed);
+    clash_Answer answer = compare_unbook(&twins, &named);
+    count_answer(&tally, answer);
+    if (is_accepted(answer)) latest_cancelled = named;
+  }
+
+  assert(tally.accepted > 10000 && tally.problems[clash_Problem_not_booked] > 10000);
+}
+
+static void compare_any_move(Twins *days, int day_count, uint64_t *seed, Tally *tally) {
+  Twins *home = &days[below(seed, day_count)];
+  Twins *over = below(seed, 2) ? home : &days[below(seed, day_count)];
+  if (home->diary.count == 0) return;
+  clash_Booking named = any_name(&home->diary, seed);
+  clash_Place to = any_place(&named, over->day.resource, seed);
+  count_answer(tally, compare_move(home, &named, over, &to, below(seed, 32) == 0 ? &bad_table : &campus));
+}
+
+// Two of the days are one resource's, on different dates.
+static void test_moves_agree_with_lists_of_bookings(void) {
+  enum { day_count = 3 };
+  uint64_t seed = 1;
+  Tally tally = {0};
+  for (int round = 0; round < 10000; round++) {
+    Twins days[day_count];
+    for (int i = 0; i < day_count; i++) days[i] = loaded(any_diary(&seed, 7 + i / 2));
+    for (int step = 0; step < 50; step++) compare_any_move(days, day_count, &seed, &tally);
+  }
+
+  assert(tally.accepted > 10000);
+  for (int kind = 0; kind < conflict_count; kind++) assert(tally.conflicts[kind] > 1000);
+  for (int problem = 0; problem < problem_count; problem++) assert(tally.problems[problem] > 1000);
+}
+
+// The two days are alike to the byte before each move, so only their addresses tell them apart.
+static void test_moves_tell_a_day_from_its_copy(void) {
+  enum { day_count = 2 };
+  uint64_t seed = 1;
+  Tally tally = {0};
+  for (int round = 0; round < 50000; round++) {
+    Twins days[day_count];
+    days[0] = loaded(any_diary(&seed, 7));
+    memcpy(&days[1], &days[0], sizeof days[0]);
+    compare_any_move(days, day_count, &seed, &tally);
+  }
+
+  assert(tally.accepted > 1000 && tally.conflicts[clash_ConflictKind_overlap] > 1000);
+}
+
+// Splits a booking at a slot that's inside it or nearly so.
+static void compare_any_split(Twins *twins, uint64_t *seed, Tally *tally) {
+  if (twins->diary.count == 0) return;
+  clash_Booking named = any_name(&twins->diary, seed);
+  named.building = any_building(seed);
+  int slot = named.start - 1 + below(seed, named.length + 3);
+  count_answer(tally, compare_split(twins, &named, slot, below(seed, 3)));
+}
+
+// The third day starts with a half day that's long enough to split. The moves leave old ids and
+// flags behind in slots where a second part may later begin.
+static void test_splits_among_moves_agree_with_lists_of_bookings(void) {
+  enum { day_count = 3 };
+  uint64_t seed = 1;
+  Tally splits = {0}, moves = {0};
+  for (int round = 0; round < 4000; round++) {
+    Twins days[day_count];
+    for (int i = 0; i < 2; i++) days[i] = loaded(any_diary(&seed, 7));
+    clash_Booking half_day = {.resource = 8, .building = 1, .start = below(&seed, 100), .is_half_day = true};
+    half_day.length = 94 + below(&seed, 90);
+    days[2] = empty_twins(8);
+    assert(is_accepted(compare_book(&days[2], &half_day)));
+
+    for (int step = 0; step < 50; step++) {
+      compare_any_move(days, day_count, &seed, &moves);
+      compare_any_split(&days[below(&seed, day_count)], &seed, &splits);
+    }
+  }
+
+  assert(splits.accepted > 10000 && moves.accepted > 10000);
+  assert(splits.conflicts[clash_ConflictKind_too_short_for_half_day] > 1000);
+  assert(splits.problems[clash_Problem_wrong_resource] > 1000);
+  assert(splits.problems[clash_Problem_bad_slot_range] > 1000);
+  assert(splits.problems[clash_Problem_not_booked] > 1000);
+}
+
+// ---- Edits by hand between requests ----
+
+// With every slot marked, the bookings on the list can be cancelled, and no other on the grid can.
+static void assert_agree_on_grid(const Twins *twins, Grid grid) {
+  assert(has_same_slots(&twins->day, &twins->diary.slots));
+  clash_Day full = twins->day;
+  memset(&full.booked, 0xff, sizeof full.booked);
+  for (int first = 0; first < cell_count; first++) {
+    for (int cells = 1; first + cells <= cell_count; cells++) {
+      clash_Booking named = {.start = grid.start + first * grid.cell_size, .length = cells * grid.cell_size};
+      for (; named.id < 2; named.id++) {
+        assert(clash_unbook(&full, &named).is_some == (find_live(&twins->diary, &named) < 0));
+      }
+    }
+  }
+}
+
+// Makes one edit or request, on one of the two days or between them.
+static void compare_any_event(Twins *days, Grid grid, uint64_t *seed, Tally *moves) {
+  enum { freeing, marking, booking, cancelling, moving, splitting, kind_count };
+  int kind = below(seed, kind_count);
+  Twins *home = &days[below(seed, 2)], *over = &days[below(seed, 2)];
+  clash_Booking range = any_on_grid(grid, seed), named = any_name_on_grid(&home->diary, grid, seed);
+  clash_Place to = {.start = range.start, .length = range.length};
+
+  switch (kind) {
+    case freeing:
+      free_by_hand(&home->day, range.start, range.length);
+      free_by_hand(&home->diary.slots, range.start, range.length);
+      break;
+    case marking:
+      mark_by_hand(&home->day, range.start, range.length, 0);
+      mark_by_hand(&home->diary.slots, range.start, range.length, 0);
+      break;
+    case booking: compare_book(home, &range); break;
+    case cancelling: compare_unbook(home, &named); break;
+    case moving: count_answer(moves, compare_move(home, &named, over, &to, &campus)); break;
+    case splitting: compare_split(home, &named, range.start, range.id); break;
+  }
+}
+
+static void test_days_edited_by_hand_agree_with_lists_of_bookings(void) {
+  uint64_t seed = 1;
+  Tally moves = {0};
+  for (int round = 0; round < 3000; round++) {
+    Grid grid = any_grid(&seed);
+    Twins days[] = {empty_twins(0), empty_twins(0)};
+    for (int step = 0; step < 60; step++) {
+      compare_any_event(days, grid, &seed, &moves);
+      for (int i = 0; i < 2; i++) assert_agree_on_grid(&days[i], grid);
+    }
+  }
+
+  assert(moves.accepted > 1000 && moves.problems[clash_Problem_not_booked] > 1000);
+}
+
 int main(void) {
   test_generated_days();
+  test_every_range_of_an_empty_day_and_a_full_one();
+  test_threads_share_a_day_and_a_table_without_a_lock();
   test_a_day_agrees_with_a_list_of_its_bookings();
   test_moves_agree_with_lists_of_bookings();
   test_moves_tell_a_day_from_its_copy();
   test_splits_among_moves_agree_with_lists_of_bookings();
   test_days_edited_by_hand_agree_with_lists_of_bookings();
-  test_every_range_of_an_empty_day_and_a_full_one();
-  test_threads_share_a_day_and_a_table_without_a_lock();
 }
