@@ -36,13 +36,18 @@ static clash_Day any_day(uint64_t *seed) {
   memset(&day.buildings, 0xff, sizeof day.buildings);
   for (int stays = below(seed, 7); stays > 0; stays--) {
     int start = below(seed, slot_count), end = start + 1 + below(seed, 40);
-    uint16_t building = any_building(seed);
-    for (int slot = start; slot < end && slot < slot_count; slot++) {
-      set_slot(&day.booked, slot, true);
-      day.buildings.data[slot] = building;
-    }
+    mark_by_hand(&day, start, (end < slot_count ? end : slot_count) - start, any_building(seed));
   }
   return day;
+}
+
+// Now and then it's for the wrong resource, has no slots, or runs off the day.
+static clash_Booking any_booking_at(int resource, int start, uint64_t *seed) {
+  clash_Booking booking = {.resource = resource + (below(seed, 16) == 0), .start = start};
+  booking.building = any_building(seed);
+  booking.length = below(seed, below(seed, 4) == 0 ? slot_count : 52);
+  booking.is_half_day = below(seed, 4) == 0;
+  return booking;
 }
 
 // Its bookings follow one another closely, so the day may be short of time or over its cap.

@@ -30,58 +30,74 @@ static clash_Answer as_answer(clash_ProblemOrNone problem) {
 
 // ---- One request, on a day that's filled in by hand ----
 
-// Checks, books, moves to where it is and cancels, on a copy of the day. The day was filled in by
-// hand, so the booking can only be moved or cancelled if it was just accepted.
-static void compare(const clash_Day *day, const clash_Booking *booking,
-                    const clash_TravelTable *travel, Tally *tally) {
-  int start = booking->start, end = start + booking->length;
+// Tries and makes a move to where the booking is. Neither may change the day.
+static void assert_staying_put(clash_Day *day, const clash_Booking *booking,
+                               const clash_TravelTable *travel, clash_Answer answer) {
+  const clash_Day before = *day;
+  clash_Place same = {booking->resource, booking->building, booking->start, booking->length};
+  assert(is_same_answer(clash_try_move(day, booking, (clash_DaySlice){0}, &same, travel), answer));
+  assert(is_same_answer(clash_move(day, booking, (clash_MutableDaySlice){0}, &same, travel), answer));
+  assert(is_same_day(day, &before));
+}
+
+// Returns every field of a day that had no bookings, once it has accepted this one.
+static clash_Day with_first_booking(clash_Day day, const clash_Booking *booking) {
+  mark_by_hand(&day, booking->start, booking->length, booking->building);
+  set_slot(&day.first_slots, booking->start, true);
+  set_slot(&day.last_slots, booking->start + booking->length - 1, true);
+  day.ids.data[booking->start] = booking->id;
+  set_slot(&day.half_days, booking->start, booking->is_half_day);
+  return day;
+}
+
+// The booking is accepted, can stay where it is, and gives its slots back when it's cancelled.
+static void assert_taken(const clash_Day *before, const clash_Booking *booking,
+                         const clash_TravelTable *travel) {
+  clash_Day day = *before, expected = with_first_booking(day, booking);
+  assert(is_accepted(clash_book(&day, booking, travel)));
+  assert(is_same_day(&day, &expected));
+  assert_staying_put(&day, booking, travel, no_conflict);
+
+  expected.booked = before->booked;
+  expected.first_slots = before->first_slots;
+  expected.last_slots = before->last_slots;
+  assert(!clash_unbook(&day, booking).is_some);
+  assert(is_same_day(&day, &expected));
+}
+
+// The booking gets this answer, and so can't be moved or cancelled. None of that changes the day.
+static void assert_refused(const clash_Day *before, const clash_Booking *booking,
+                           const clash_TravelTable *travel, clash_Answer answer) {
+  clash_Day day = *before;
+  assert(is_same_answer(clash_book(&day, booking, travel), answer));
+  assert(is_same_day(&day, before));
+
+  bool is_misplaced =
+      is_invalid(answer, clash_Problem_wrong_resource) || is_invalid(answer, clash_Problem_bad_slot_range);
+  clash_Answer not_held = is_misplaced ? answer : invalid(clash_Problem_not_booked);
+  assert_staying_put(&day, booking, travel, not_held);
+  assert(is_same_answer(as_answer(clash_unbook(&day, booking)), not_held));
+  assert(is_same_day(&day, before));
+}
+
+// Checks the booking, and then follows it through the other calls on a copy of the day.
+static clash_Answer compare_check(const clash_Day *day, const clash_Booking *booking,
+                                  const clash_TravelTable *travel) {
   clash_Answer answer = model_check(day, booking, travel);
   assert(is_same_answer(clash_check(day, booking, travel), answer));
-  count_answer(tally, answer);
-
-  bool fits = answer.kind == clash_Answer_no_conflict;
-  clash_Day actual = *day, expected = *day;
-  if (fits) {
-    for (int slot = start; slot < end; slot++) {
-      set_slot(&expected.booked, slot, true);
-      expected.buildings.data[slot] = booking->building;
-    }
-    expected.first_slots.data[start / 32] |= UINT32_C(1) << start % 32;
-    expected.last_slots.data[(end - 1) / 32] |= UINT32_C(1) << (end - 1) % 32;
-    expected.ids.data[start] = booking->id;
-    expected.half_days.data[start / 32] |= (uint32_t)booking->is_half_day << start % 32;
+  if (is_accepted(answer)) {
+    assert_taken(day, booking, travel);
+  } else {
+    assert_refused(day, booking, travel, answer);
   }
-  assert(is_same_answer(clash_book(&actual, booking, travel), answer));
-  assert(is_same_day(&actual, &expected));
-
-  bool is_misplaced = is_same_answer(answer, invalid(clash_Problem_wrong_resource)) ||
-                      is_same_answer(answer, invalid(clash_Problem_bad_slot_range));
-  clash_Problem reason = is_misplaced ? answer.invalid : clash_Problem_not_booked;
-  clash_Place same = {booking->resource, booking->building, start, booking->length};
-  if (!fits) answer = invalid(reason);
-  assert(is_same_answer(clash_try_move(&actual, booking, (clash_DaySlice){0}, &same, travel), answer));
-  assert(is_same_answer(clash_move(&actual, booking, (clash_MutableDaySlice){0}, &same, travel), answer));
-  assert(is_same_day(&actual, &expected));
-
-  if (fits) {
-    expected.booked = day->booked;
-    expected.first_slots = day->first_slots;
-    expected.last_slots = day->last_slots;
-  }
-  clash_ProblemOrNone problem = clash_unbook(&actual, booking);
-  assert(problem.is_some == !fits && (fits || problem.value == reason));
-  assert(is_same_day(&actual, &expected));
+  return answer;
 }
 
 // Drags a booking from before the day to after it, and changes it at each step.
 static void drag_across(const clash_Day *day, uint64_t *seed, Tally *tally) {
   for (int start = -1; start <= slot_count; start++) {
-    clash_Booking booking = {.resource = day->resource, .start = start};
-    if (below(seed, 16) == 0) booking.resource++;
-    booking.building = any_building(seed);
-    booking.length = below(seed, below(seed, 4) == 0 ? slot_count : 52);
-    booking.is_half_day = below(seed, 4) == 0;
-    compare(day, &booking, below(seed, 16) == 0 ? &bad_table : &campus, tally);
+    clash_Booking booking = any_booking_at(day->resource, start, seed);
+    count_answer(tally, compare_check(day, &booking, below(seed, 16) == 0 ? &bad_table : &campus));
   }
 }
 
@@ -111,8 +127,8 @@ static void test_every_range_of_an_empty_day_and_a_full_one(void) {
   for (int start = 0; start < slot_count; start++) {
     for (int length = 1; start + length <= slot_count; length++) {
       clash_Booking booking = {.building = 3, .start = start, .length = length, .id = UINT32_MAX};
-      compare(&empty, &booking, &campus, &tally);
-      compare(&full, &booking, &campus, &tally);
+      count_answer(&tally, compare_check(&empty, &booking, &campus));
+      count_answer(&tally, compare_check(&full, &booking, &campus));
     }
   }
 
@@ -136,7 +152,7 @@ static void *keep_dragging(void *context) {
 static void test_threads_share_a_day_and_a_table_without_a_lock(void) {
   enum { thread_count = 4 };
   clash_Day day = {.daily_cap = 40};
-  for (int slot = 120; slot < 132; slot++) set_slot(&day.booked, slot, true);
+  mark_by_hand(&day, 120, 12, 0);
 
   Dragger draggers[thread_count];
   for (int i = 0; i < thread_count; i++) {
