@@ -11,6 +11,7 @@ That runs a small caller, which drags a workshop across a day and prints each an
 On x86-64 the library holds two versions of each function but `clash_split`, and picks one as it loads: one for processors with AVX2, and one for older ones, which still need POPCNT.
 
 ## Use it
+This is hosts/c/check.c.
 ```c
 #include "clash.h"
 #include <stdio.h>
@@ -28,7 +29,7 @@ int main(void) {
   clash_Answer answer = clash_check(&day, &dragged, &travel);
   if (answer.kind == clash_Answer_conflict &&
       answer.conflict.kind == clash_ConflictKind_missing_travel_buffer) {
-    printf("no time to travel, at slot %d\n", (int)answer.conflict.slot);  // 121
+    printf("no time to travel at %d\n", (int)answer.conflict.slot);  // no time to travel at 121
   }
 }
 ```
@@ -169,20 +170,22 @@ You choose each booking's `id`, from 0 to 4,294,967,295. If you set none it's 0,
 ### Loading saved bookings
 Filling slots in by hand makes no booking, so on a new day they can't be cancelled, moved or split. Start such a day from all zeros, and set only `resource`, `daily_cap`, `booked` and `buildings`.
 
-To load bookings so that they can be cancelled, moved and split, book each one, with its id and its half-day flag, into a day that doesn't have their slots marked. Lift the cap while you do, and use a table of zeros. They then load in any order, even if the day is now over its cap or short of travel time. Here `building_count` is a constant of yours, which has to cover every saved booking's building.
+To load bookings so that they can be cancelled, moved and split, book each one, with its id and its half-day flag, into a day that doesn't have their slots marked. Lift the cap while you do, and use a table of zeros. They then load in any order, even if the day is now over its cap or short of travel time. This is hosts/c/book_anyway.h.
 ```c
-static bool load(clash_Day *day, const clash_Booking *saved, size_t count) {
+#include "clash.h"
+
+enum { building_count = 3 };  // This has to cover every building in the day.
+
+// Books with the cap lifted and a travel table of zeros, so that neither refuses the booking.
+static clash_Answer book_anyway(clash_Day *day, const clash_Booking *booking) {
   static const uint16_t zeros[building_count * building_count] = {0};
   const clash_TravelTable no_travel = {building_count, {zeros, building_count * building_count}};
 
   uint16_t cap = day->daily_cap;
   day->daily_cap = clash_slots_per_day;
-  bool took_all = true;
-  for (size_t i = 0; i < count; i++) {
-    if (clash_book(day, &saved[i], &no_travel).kind != clash_Answer_no_conflict) took_all = false;
-  }
+  clash_Answer answer = clash_book(day, booking, &no_travel);
   day->daily_cap = cap;
-  return took_all;
+  return answer;
 }
 ```
 That still refuses a booking that's invalid, one that overlaps another already loaded, and a half day of fewer than 48 slots.
@@ -199,23 +202,10 @@ So **freeing a booking's slots by hand doesn't end it.** If you close the room b
 Earlier releases didn't always end a booking when another took its slots. If one of them saved a day whose slots had been freed by hand, that day may still have such a booking, or one made of the start of one and the end of another. Neither can be told from a real booking. To be rid of them, load the day's bookings into a new day.
 
 ## Closing a room
-Book the closure with an id of its own, as a saved booking is loaded, so that neither the cap nor travel refuses it. This is hosts/c/close.c, where `building_count` has to cover every building in the day.
+Book the closure with an id of its own, as a saved booking is loaded, so that neither the cap nor travel refuses it. This is hosts/c/close.c.
 ```c
-#include "clash.h"
+#include "book_anyway.h"
 #include <stdio.h>
-
-enum { building_count = 3 };
-
-static clash_Answer close_room(clash_Day *day, const clash_Booking *closure) {
-  static const uint16_t zeros[building_count * building_count] = {0};
-  const clash_TravelTable no_travel = {building_count, {zeros, building_count * building_count}};
-
-  uint16_t cap = day->daily_cap;
-  day->daily_cap = clash_slots_per_day;
-  clash_Answer answer = clash_book(day, closure, &no_travel);
-  day->daily_cap = cap;
-  return answer;
-}
 
 static void show(bool has_worked) { puts(has_worked ? "done" : "refused"); }
 
@@ -228,9 +218,9 @@ int main(void) {
   show(clash_book(&day, &lecture, &travel).kind == clash_Answer_no_conflict);  // done
 
   // The closure overlaps the lecture, which has to go first.
-  show(close_room(&day, &closure).kind == clash_Answer_no_conflict);  // refused
-  show(!clash_unbook(&day, &lecture).is_some);                        // done
-  show(close_room(&day, &closure).kind == clash_Answer_no_conflict);  // done
+  show(book_anyway(&day, &closure).kind == clash_Answer_no_conflict);  // refused
+  show(!clash_unbook(&day, &lecture).is_some);                         // done
+  show(book_anyway(&day, &closure).kind == clash_Answer_no_conflict);  // done
 
   // A late cancellation leaves no hole. Cancelling the closure opens the room again.
   show(!clash_unbook(&day, &lecture).is_some);  // refused

@@ -67,7 +67,7 @@ pub fn place(start: Int, length: Int, building: Building = 0, resource: Int = pr
   Place { resource, building, start, length }
 }
 
-// This is README.md's way to load a booking or close a room, whatever the cap and the journeys are.
+// This is README.md's way to load a booking or close a room, as in hosts/c/book_anyway.h.
 pub fn book_anyway(edit day: Day, booking: Booking) -> Answer {
   cap = replace(edit day.daily_cap, 288)
   answer = book(edit day, booking, TravelTable { building_count: 4, slots: [0; 16] })

@@ -12,16 +12,19 @@ if [ "$imports" != "abort writev" ]; then
   exit 1
 fi
 
-# check_shown HEADING PROGRAM checks that README.md shows the whole of PROGRAM.c under that heading,
-# and that its comments give what it prints.
+# check_shown FILE checks that README.md shows the whole of hosts/c/FILE, after it first names it.
 check_shown() {
-  sed -n "/^## $1/"',/^```$/p' README.md | sed '1,/^```c$/d; $d' | diff "hosts/c/$2.c" -
-  sed -n 's|.*show(.*  // ||p' "hosts/c/$2.c" | diff "hosts/c/$2.expected" -
+  awk -v name="hosts/c/$1" 'index($0, name) { named = 1 } shown && /^```$/ { exit } shown
+    named && /^```c$/ { shown = 1 }' README.md | diff "hosts/c/$1" -
 }
 
-check_shown Moving drag
-check_shown Splitting split
-check_shown Closing close
+# Each example is C99, and its comments give what it prints.
+check_shown book_anyway.h
+for example in check drag split close; do
+  check_shown $example.c
+  cc -std=c99 -pedantic-errors -fsyntax-only -iquote dist/c -iquote include hosts/c/$example.c
+  sed -n 's|.*);  *// ||p' hosts/c/$example.c | diff hosts/c/$example.expected -
+done
 
 # run_callers FOLDER [FILE.c] builds each caller in FOLDER, with FILE.c linked in, and runs it.
 run_callers() {
@@ -31,12 +34,12 @@ run_callers() {
   mkdir -p "$folder"
 
   # Callers link the archive alone, as README.md says, so don't add clash_rt.c here.
-  for program in calendar drag split close campus tests timing model_tests; do
+  for program in check calendar drag split close campus tests timing model_tests; do
     cc -O2 -Wall -Wextra -Werror -pthread -iquote dist/c -iquote include "hosts/c/$program.c" "$@" \
       dist/c/libclash.a -o "$folder/$program"
   done
 
-  for program in calendar drag split close campus; do
+  for program in check calendar drag split close campus; do
     "$folder/$program" > "$folder/$program.txt"
     diff "hosts/c/$program.expected" "$folder/$program.txt"
   done

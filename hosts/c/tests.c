@@ -1,4 +1,5 @@
 // Tests what only a caller in C shows. Each section says why it isn't left to the Stet tests.
+#include "book_anyway.h"
 #include "clash_drag.h"
 #include "helpers.h"
 #include <assert.h>
@@ -115,22 +116,12 @@ static void test_a_day_saved_as_the_older_struct_has_no_half_days(void) {
 }
 
 // ---- Loading saved bookings ----
-// moving.tests and splitting.tests have two of these cases too, but can only imitate README.md's C.
+// moving.tests and splitting.tests have two of these cases too, but can only imitate book_anyway.h.
 
-enum { building_count = 3 };
-
-// This is README.md's way to load saved bookings.
+// Returns whether the day took them all.
 static bool load(clash_Day *day, const clash_Booking *saved, size_t count) {
-  static const uint16_t zeros[building_count * building_count] = {0};
-  const clash_TravelTable no_travel = {building_count, {zeros, building_count * building_count}};
-
-  uint16_t cap = day->daily_cap;
-  day->daily_cap = clash_slots_per_day;
   bool took_all = true;
-  for (size_t i = 0; i < count; i++) {
-    if (clash_book(day, &saved[i], &no_travel).kind != clash_Answer_no_conflict) took_all = false;
-  }
-  day->daily_cap = cap;
+  for (size_t i = 0; i < count; i++) took_all &= is_accepted(book_anyway(day, &saved[i]));
   return took_all;
 }
 

@@ -1,0 +1,1 @@
+no time to travel at 121
