@@ -166,10 +166,6 @@ proof fn adding_ends_others(before: Day, booking: Booking, after: Day) {
   // A booking that the new one ends wasn't held, since the first slot that they share was free.
   prove every other: Booking {
     if share_a_slot(other, booking) { not holds(before, other) }
-  } by {
-    if share_a_slot(other, booking) and is_inside_day(other) {
-      prove not has_slot(before.booked, max(other.start, booking.start))
-    }
   }
 
   others_are_remembered(before, booking, after)
